@@ -1,0 +1,20 @@
+# Notes
+
+## Open questions
+- **Is a real difference that's below the margin a win?** Here it isn't. A command wins only when
+  the other takes longer by more than the margin, so a difference that's very near the margin ends
+  undecided.
+- **Is "faster" about the typical run or the average one?** Here it's the median pair, since no
+  honest bound on an average exists for times that can have any tail. The report warns when the
+  averages tell another story.
+- **Is an exit code other than 0 a crash?** Here it is, since a command that fails early looks fast.
+
+## Rules that must always hold
+1. A command raced against itself wins no more often than the error rate, however long the race.
+2. A verdict never says more than the interval that's shown with it.
+3. A run is never set aside just for being slow, and a pair is kept or set aside as a whole, in the
+   same way whichever command was disturbed.
+4. If one command causes most of the discards, the report says so.
+5. A run that crashed, hung or was cut short never counts as a timing, and nor does a warm-up.
+6. Nothing that a run started is still alive when the next run starts, or when the race ends.
+7. The race stops at the first pair that gives an answer, and never runs on past its budget.
