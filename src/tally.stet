@@ -1,0 +1,56 @@
+// The books of a race: which pairs count, which were set aside, and whose fault that was.
+import ./boundary { ErrorRate }
+import ./evidence { Elapsed, Evidence, Side, gap }
+import ./percent { Percent }
+import ./runs { Outcome }
+
+pub data KeptPair { a: Elapsed, b: Elapsed }
+
+pub fn KeptPair.of(self, side: Side) -> Elapsed {
+  if side is :a { @a } else { @b }
+}
+
+// The pairs that the scheduler disturbed, by which of their runs waited too long.
+pub data Discards { only_a: Size = 0, only_b: Size = 0, both: Size = 0 }
+
+pub fn Discards.total(self) -> Int { @only_a + @only_b + @both }
+
+pub fn Discards.caused_by(self, side: Side) -> Size {
+  if side is :a { @only_a } else { @only_b }
+}
+
+// The command that by itself caused most of the discards, if there is one.
+pub fn Discards.culprit(self) -> Side? {
+  claim (result == :a) == (@only_a > @only_b + @both)
+  claim (result == :b) == (@only_b > @only_a + @both)
+
+  if @only_a * 2 > @total() { :a } else if @only_b * 2 > @total() { :b } else { none }
+}
+
+pub type Tally {
+  pub readonly kept: List<KeptPair> = [],
+  pub readonly evidence: Evidence,
+  pub readonly discards: Discards = Discards {},
+  pub readonly failed_pairs: Size = 0,
+}
+
+pub fn Tally.new(error_rate: ErrorRate) -> Tally { Tally { evidence: Evidence.new(error_rate) } }
+
+pub fn Tally.pairs(self) -> Int { @kept.size + @discards.total() + @failed_pairs }
+
+pub fn Tally.add(edit self, a: Outcome, b: Outcome, max_wait: Percent) {
+  (:timed(run_a), :timed(run_b)) = (a, b) else {
+    @failed_pairs += 1
+    return
+  }
+
+  match (run_a.is_disturbed(max_wait), run_b.is_disturbed(max_wait)) {
+    (true, true) => @discards.both += 1
+    (true, false) => @discards.only_a += 1
+    (false, true) => @discards.only_b += 1
+    (false, false) => {
+      @kept.push(KeptPair { a: run_a.elapsed, b: run_b.elapsed })
+      @evidence.add(gap(run_a.elapsed, run_b.elapsed))
+    }
+  }
+}
