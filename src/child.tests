@@ -1,0 +1,75 @@
+import exec { FakeExec, FakeStreams, Orphan, Script, Scripts }
+import sim
+import system { FakeDisk }
+import unix { FileControl, FileInfo }
+
+const own_file = "/proc/thread-self/schedstat"
+const child_file = "/proc/4000000/schedstat"  // The fake gives its first child this ID.
+
+fn proc_files() -> FakeDisk {
+  var disk = FakeDisk.new()
+  disk.write_file(own_file, "5000000 7000 3\n")
+  disk.write_file(child_file, "4000000 300000 2\n")
+  disk
+}
+
+with Exec, Scripts = FakeExec.new(), Net = FakeStreams.new()
+with Fs, Disk, FileInfo, FileControl = proc_files()
+
+fn run_script(script: Script) -> Outcome? {
+  Exec.register("job", script)
+  prepare()
+  run(["job"], 1s)
+}
+
+test "a run has its time, and its wait from /proc" {
+  sim.set_max_delay(0ms)  // The times below are exact.
+  expect run_script(Script { steps: [:sleep(5ms)] })
+    == :timed(Timing { elapsed: 5000, waited: 300 })
+}
+
+test "a delay in noticing that the child has ended counts as waiting" {
+  sim.set_max_delay(0ms)  // The times below are exact.
+  (outcome, _) = tasks.all(
+    () => run_script(Script { steps: [:sleep(5ms)] }) catch _ { none },
+    () => {
+      _ = tasks.sleep(2ms)
+      Fs.write_file(own_file, "5000000 907000 4\n")
+    },
+  )
+  expect outcome == :timed(Timing { elapsed: 5000, waited: 1200 })
+}
+
+test "a run that fails has no time" { expect run_script(Script { code: 3 }) == :failed(:exited(3)) }
+
+test "a run that hangs is killed at the timeout" {
+  began = Clock.monotonic()
+  expect run_script(Script { steps: [:sleep(1h)], ignores_signals: true }) == :failed(:hung)
+  expect 1s <= Clock.monotonic() - began < 1.1s
+  expect Exec.signals.has(:kill)
+}
+
+test "a run that's cut short is killed, and isn't called hung" {
+  expect tasks.limit_waits(300ms, () => run_script(Script { steps: [:sleep(1h)] })) is none
+  expect Exec.signals.has(:kill)
+}
+
+test "what a run leaves behind is killed and reaped" {
+  Exec.orphans.push(Orphan { pid: 77, is_running: true, ignores_signals: true })
+  _ = run_script(each(Script {}, Script { code: 1 }, Script { steps: [:sleep(1h)] }))
+  expect Exec.orphans.is_empty()
+}
+
+test "a file that isn't a program is an error, and not a crash" {
+  expect run_script(Script { runnable: false }) fails Problem.cannot_start("job", none)
+}
+
+test "a kernel without scheduler statistics is refused" {
+  if each(true, false) {
+    Fs.write_file(own_file, "0 0 0\n")
+  } else {
+    Fs.files.swap_remove(own_file)
+  }
+
+  expect prepare() fails waits.BadStatistics {}
+}
