@@ -1,0 +1,132 @@
+// Puts the result of a race into words.
+import printf
+import unicode
+import ./evidence { Elapsed, Estimate, Side, Verdict, gap, median }
+import ./percent { Percent, million }
+import ./race { Ending, Race }
+import ./tally { Tally }
+
+// `commands` are A's and B's, as the user wrote them.
+pub fn write(result: Race, ending: Ending, commands: [Text; 2]) -> Text {
+  var lines: List<Text> = [
+    headline(ending, result.rules.margin),
+    estimate_line(result),
+    "",
+    times_table(result.tally, commands).trim_end(),
+    "",
+    pairs_line(result.tally),
+  ]
+  if result.tally.discards.culprit() is some(side) { lines.push(blame_line(result.tally, side)) }
+  lines.append(Side.all.filter_map(side => failure_line(result, side)))
+  if ending is :answered(verdict) and average_line(result, verdict) is some(line) {
+    lines.push(line)
+  }
+
+  lines.join("\n") + "\n"
+}
+
+fn headline(ending: Ending, margin: Percent) -> Text {
+  match ending {
+    :answered(:faster(side)) => "{side.label} is faster, by more than {margin}."
+    :answered(:equal) => "A and B are effectively equal, to within {margin}."
+    :out_of_time => "No answer: the time budget ran out."
+    :interrupted => "No answer: the race was interrupted."
+    :broken(side) => "No answer: {side.label} failed every time."
+  }
+}
+
+fn estimate_line(result: Race) -> Text {
+  gaps = result.tally.evidence.gaps
+  if gaps.is_empty() { return "There's no estimate, since no pair was kept." }
+
+  middle = median(gaps)
+  confidence = Percent { ppm: million - result.rules.error_rate }
+  estimate = result.tally.evidence.estimate()
+    else return "Typically, {comparison(middle)} (too few pairs for a {confidence} interval)."
+
+  // The interval is about the same command as the comparison, and is rounded outward.
+  (low, high) = if middle >= 0 {
+    (estimate.low, estimate.high)
+  } else {
+    (-estimate.high, -estimate.low)
+  }
+
+  range = "{signed_percent(low, :floor)} to {signed_percent(high, :ceiling)}"
+  "Typically, {comparison(middle)} ({confidence} interval: {range})."
+}
+
+type Hundredths = Decimal(2)
+
+fn comparison(difference: Int) -> Text {
+  slower: Side = if difference >= 0 { :b } else { :a }
+  amount = Hundredths.from_ratio(difference.abs(), 10_000, :half_even) else panic("it only shrinks")
+  "{slower.label} takes {amount}% longer than {slower.other().label}"
+}
+
+// A negative gap is a share of this command's own time, so it's converted to one of the other's.
+fn signed_percent(difference: Int, rounding: Round) -> Text {
+  amount = Hundredths.units(
+    difference.mul_div(10_000, million + max(-difference, 0), rounding)
+      else panic("it only shrinks")
+  )
+  if amount.units > 0 { "+{amount}%" } else { "{amount}%" }
+}
+
+fn times_table(books: Tally, commands: [Text; 2]) -> Text {
+  var rows: List<List<Text>> = [["", "median", "mean", "slowest", "command"]]
+  for side in Side.all {
+    times = books.kept.map(pair => Int(pair.of(side))).sorted()
+    figures: List<Text> = if times.last() is some(slowest) {
+      [duration(median(times)), duration(mean(books, side)), duration(slowest)]
+    } else {
+      ["-", "-", "-"]
+    }
+
+    rows.push([copy side.label] + figures + [printf.replace_control_chars(commands[Int(side)])])
+  }
+
+  unicode.format_table(rows, [:left, :right, :right, :right, :left])
+}
+
+fn mean(books: Tally, side: Side) -> Elapsed {
+  require not books.kept.is_empty()
+
+  books.kept.sum(pair => Int(pair.of(side))) / books.kept.size
+}
+
+fn duration(micros: Int) -> Text {
+  if micros < million {
+    "{(F64(micros) / 1e3).to_fixed(3)} ms"
+  } else {
+    "{(F64(micros) / 1e6).to_fixed(3)} s"
+  }
+}
+
+fn pairs_line(books: Tally) -> Text {
+  "{books.pairs().with_noun("pair", "pairs")}: {books.kept.size.with_commas()} kept, "
+    + "{books.discards.total().with_commas()} set aside for scheduling delays, "
+    + "{books.failed_pairs.with_commas()} dropped for a failed run."
+}
+
+fn blame_line(books: Tally, side: Side) -> Text {
+  share = "{books.discards.caused_by(side).with_commas()} of {books.discards.total().with_commas()}"
+  "{side.label} caused most of the discards ({share}). If it competes with itself for processors,\n"
+    + "the pairs that were kept may flatter it. To keep more of them, raise --max-wait."
+}
+
+fn failure_line(result: Race, side: Side) -> Text? {
+  health = result.health(side)
+  failure = try health.last_failure
+  share =
+    "{health.failed.with_commas()} of {(health.failed + health.finished).with_noun("run", "runs")}"
+  "{side.label} failed in {share}, which weren't timed. The last one {failure}."
+}
+
+// A median can't see a command that's very slow now and then, so this says when the means disagree.
+fn average_line(result: Race, verdict: Verdict) -> Text? {
+  average = gap(mean(result.tally, :a), mean(result.tally, :b))
+  by_average =
+    Estimate { low: average, median: average, high: average }.verdict(result.rules.margin)
+  if by_average == verdict { return none }
+  "The verdict is about the typical pair. On average, {comparison(average)}."
+}

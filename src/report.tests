@@ -1,0 +1,97 @@
+import ./race { Rules }
+import ./runs { Outcome, Timing }
+
+fn took(elapsed: Elapsed, waited: Size = 0) -> Outcome { :timed(Timing { elapsed, waited }) }
+
+// The report on a race whose commands have these outcomes, and whose time then runs out.
+fn report_on(pairs: [(Outcome, Outcome)]) -> Text {
+  var runs_so_far = 0
+  var result = Race.new(Rules {
+    margin: Percent { ppm: 20_000 },
+    error_rate: 50_000,
+    max_wait: Percent { ppm: 50_000 },
+    warm_ups: 0,
+    budget: 1m,
+  })
+
+  ending = result.run(side => {
+    (a, b) = try pairs.get(runs_so_far / 2)
+    runs_so_far += 1
+    if side is :a { a } else { b }
+  })
+
+  write(result, ending, ["./old", "./new --fast"])
+}
+
+test "a winner" {
+  expect report_on(List.filled_by(8, i => (took(11_000 + 10 * i), took(10_000)))) == """
+    B is faster, by more than 2%.
+    Typically, A takes 10.35% longer than B (95% interval: +10.00% to +10.70%).
+
+          median       mean    slowest  command
+    A  11.035 ms  11.035 ms  11.070 ms  ./old
+    B  10.000 ms  10.000 ms  10.000 ms  ./new --fast
+
+    8 pairs: 8 kept, 0 set aside for scheduling delays, 0 dropped for a failed run.
+
+    """
+}
+
+test "a tie" {
+  expect report_on(List.filled_by(8, i => (took(2_000_000), took(1_980_000 + 7001 * i))))
+    .starts_with("""
+      A and B are effectively equal, to within 2%.
+      Typically, B takes 0.23% longer than A (95% interval: -1.00% to +1.46%).
+
+          median     mean  slowest  command
+      A  2.000 s  2.000 s  2.000 s  ./old
+      """)
+}
+
+test "no pair was kept" {
+  expect report_on([(took(1000), :failed(:hung)), (took(1000, 900), took(1000, 900))]) == """
+    No answer: the time budget ran out.
+    There's no estimate, since no pair was kept.
+
+       median  mean  slowest  command
+    A       -     -        -  ./old
+    B       -     -        -  ./new --fast
+
+    2 pairs: 0 kept, 1 set aside for scheduling delays, 1 dropped for a failed run.
+    B failed in 1 of 2 runs, which weren't timed. The last one was still running at the timeout.
+
+    """
+}
+
+test "an estimate from too few pairs says so" {
+  expect report_on([(took(1000), took(3000))])
+    .contains("B takes 200.00% longer than A (too few pairs for a 95% interval).")
+}
+
+test "names the command that caused most of the discards, and only then" (
+  delays: List<(Bool, Bool)>,
+) {
+  // Seven pairs are too few to end the race early.
+  pairs = delays.first_items(7)
+    .map(((a, b)) => (took(1000, if a { 900 } else { 0 }), took(1000, if b { 900 } else { 0 })))
+  text = report_on(pairs)
+  discards = delays.first_items(7).filter(((a, b)) => a or b)
+  expect text.contains("A caused most") == (discards.count(((_, b)) => not b) * 2 > discards.size)
+  expect text.contains("B caused most") == (discards.count(((a, _)) => not a) * 2 > discards.size)
+}
+
+test "a command that's very slow now and then isn't passed off as equal" {
+  text = report_on(List.filled_by(50, i => (took(1000), took(if i == 0 { 13_000 } else { 1000 }))))
+  expect text.starts_with("A and B are effectively equal")
+  expect text.ends_with(
+    "The verdict is about the typical pair. On average, B takes 100.00% longer than A.\n"
+  )
+}
+
+test signed_percent {
+  12_345, :floor     => "+1.23%"
+  12_345, :ceiling   => "+1.24%"
+  0, :floor          => "0.00%"
+  -1, :floor         => "-0.01%"
+  -1_000_000, :floor => "-50.00%"
+}
