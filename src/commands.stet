@@ -1,0 +1,20 @@
+// Turns the two command lines into programs and arguments.
+import ./child { Words }
+
+// A shell gives these no special meaning, apart from an = in the first word.
+const plain = ascii_set_where(c => c.is_letter() or c.is_digit() or " _-+./,:@%=".bytes.has(c))
+
+fn needs_shell(line: Str) -> Bool {
+  line.bytes.skip(0, plain) < line.size or line.trim().cut(' ').0.contains("=")
+}
+
+// A shell takes time to start, so it's avoided if possible, and otherwise both commands pay for it.
+pub fn parse(a: Str, b: Str) -> [Words; 2] {
+  require not a.is_blank() and not b.is_blank()
+
+  if needs_shell(a) or needs_shell(b) { [in_shell(a), in_shell(b)] } else { [split(a), split(b)] }
+}
+
+fn in_shell(line: Str) -> Words { ["/bin/sh", "-c", "--", copy line] }
+
+fn split(line: Str) -> Words { line.words().map(word => copy word) }

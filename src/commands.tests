@@ -1,0 +1,11 @@
+test "plain commands are run directly" {
+  [a, b] = parse(" ./old  --level=3 in.txt", "new")
+  expect a == ["./old", "--level=3", "in.txt"] and b == ["new"]
+}
+
+test "if either command needs a shell, both get one" {
+  line = each("a | b", "a > out", "a 'b c'", "a *.txt", "N=1 a", "a $HOME", "~/a", "a\nb")
+  [a, b] = parse(line, "new")
+  expect a == ["/bin/sh", "-c", "--", line] and b == ["/bin/sh", "-c", "--", "new"]
+  expect parse("new", line) == [b, a]
+}
