@@ -86,6 +86,7 @@ test "a bad command line runs nothing" {
       expect run_command(arguments).exit_code == 2
     }
 
+    expect run_command("-m 2 slow quick").stderr.contains("--margin has to be a percentage")
     expect Exec.calls.is_empty()
   })
 }

@@ -12,7 +12,7 @@ pub Percent is Shown {
 
 // The percent sign is required, since 0.05 could mean either 5% or 0.05%.
 pub Percent is FromText {
-  misfit = "a percentage with at most four decimal places, such as 2% or 0.5%"
+  misfit = "has to be a percentage with at most four decimal places, such as 2% or 0.5%"
 
   fn read(text: Str) -> Percent? {
     digits = try Digits.read(try text.strip_suffix("%"))
