@@ -18,8 +18,7 @@ with Fs, Disk, FileInfo, FileControl = proc_files()
 
 fn run_script(script: Script) -> Outcome? {
   Exec.register("job", script)
-  prepare()
-  run(["job"], 1s)
+  run(["job"], 1s, Reaper.new())
 }
 
 test "a run has its time, and its wait from /proc" {
@@ -54,14 +53,19 @@ test "a run that's cut short is killed, and isn't called hung" {
   expect Exec.signals.has(:kill)
 }
 
-test "what a run leaves behind is killed and reaped" {
+test "what a run leaves behind is killed and reaped, but an earlier child isn't" {
+  Exec.register("job", each(Script {}, Script { code: 1 }, Script { steps: [:sleep(1h)] }))
+  Exec.orphans.push(Orphan { pid: 66, is_running: true })
+  cleaner = Reaper.new()
   Exec.orphans.push(Orphan { pid: 77, is_running: true, ignores_signals: true })
-  _ = run_script(each(Script {}, Script { code: 1 }, Script { steps: [:sleep(1h)] }))
-  expect Exec.orphans.is_empty()
+  Exec.orphans.push(Orphan { pid: 88 })
+
+  _ = run(["job"], 1s, cleaner)
+  expect Exec.orphans == [Orphan { pid: 66, is_running: true }]
 }
 
 test "a file that isn't a program is an error, and not a crash" {
-  expect run_script(Script { runnable: false }) fails Problem.cannot_start("job", none)
+  expect run_script(Script { runnable: false }) fails CannotStart { program: "job", cause: none }
 }
 
 test "a kernel without scheduler statistics is refused" {
@@ -71,5 +75,5 @@ test "a kernel without scheduler statistics is refused" {
     Fs.files.swap_remove(own_file)
   }
 
-  expect prepare() fails waits.BadStatistics {}
+  expect waits.check_available() fails waits.BadStatistics {}
 }

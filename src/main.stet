@@ -6,7 +6,9 @@ import ./child
 import ./commands
 import ./percent { Percent, million }
 import ./race { Ending, Race, Rules }
+import ./reaper { Reaper }
 import ./report
+import ./waits
 
 type CommandLine = Text where not it.is_blank(), "can't be blank"
 type Span = Duration where it > 0s, "has to be more than 0s"
@@ -58,10 +60,11 @@ fn exit_code(ending: Ending) -> u8 {
 fn run(options: Options) -> u8 {
   programs = commands.parse(options.a, options.b)
   timeout = options.timeout else (options.budget / 4)
-  child.prepare()
+  waits.check_available()
+  cleaner = Reaper.new()
 
   var result = Race.new(options.rules())
-  ending = result.run(side => child.run(programs[Int(side)], timeout))
+  ending = result.run(side => child.run(programs[Int(side)], timeout, cleaner))
   io.write_stdout(report.write(result, ending, [options.a, options.b]))
   exit_code(ending)
 }

@@ -64,3 +64,7 @@ race 1 --margin 2% --budget 500ms --timeout 1m true 'sh messy.sh hang'
 expect_text 'the time budget ran out'
 [ ! -e survivors ] || stop "a process outlived its run"
 expect_all_gone
+
+# A shell that replaces itself with the program hands over its children, which aren't ours to kill.
+sh -c 'sleep 60 & echo $! > bystander; exec "$PROGRAM" -m 1000% --max-wait 100% true true' > out
+kill "$(cat bystander)" || stop "a process that no run started was killed"

@@ -1,0 +1,72 @@
+// Kills and reaps the processes that a run leaves, even those that have left its process group.
+import exec
+import system
+import tasks
+
+pub data CannotCleanUp { cause: system.FsError }
+
+pub CannotCleanUp is Shown {
+  fn text(self) -> Text {
+    "can't clean up the processes that a command leaves: {@cause}"
+  }
+}
+
+// `bystanders` were our children before any run, as `tee` is after `fair-race … > >(tee log)`.
+// They're never reaped, so their IDs can't pass to another process.
+pub type Reaper { bystanders: List<Int> }
+
+pub fn Reaper.new() -> Reaper {
+  // A process whose parent dies then becomes our child, so it can be found.
+  if Exec.adopt_orphans() is :failed(cause) { fail CannotCleanUp { cause } }
+  Reaper { bystanders: orphans() }
+}
+
+// Kills the leader's group and whatever escaped from it, and waits until they're all gone. Returns
+// how the leader itself ended.
+pub fn Reaper.clean_up(self, leader: exec.Child) -> exec.StopResult {
+  tasks.uncanceled(forever, () => {
+    // The leader hasn't been reaped, so its ID can't yet name somebody else's group.
+    end = kill(leader)
+
+    // Each process that dies hands its children to us, for the next round.
+    loop {
+      leftovers = orphans().filter(pid => not @bystanders.has(pid))
+      if leftovers.is_empty() { return end }
+      for pid in leftovers {
+        match Exec.take_adopted(pid) {
+          :ok(leftover) => _ = kill(leftover)
+          :failed(cause) => fail CannotCleanUp { cause }
+        }
+      }
+    }
+  })
+}
+
+// A process that has a lot of memory to give back, or is in a disk call, can be slow to die.
+const time_to_die = 30s
+
+fn kill(process: exec.Child) -> exec.StopResult {
+  var end = exec.stop(process, :kill, 0s)
+  if end is :timed_out {
+    end = tasks.limit_waits(time_to_die, () => exec.wait_for_end(process))
+  }
+
+  if end is :timed_out { fail CannotCleanUp { cause: :busy } }
+  end
+}
+
+// The children that we didn't start, alive or not.
+fn orphans() -> List<Int> {
+  var pids = match Exec.adopted() {
+    :ok(running) => running
+    :failed(cause) => fail CannotCleanUp { cause }
+  }
+
+  // One that has only just exited is in both lists.
+  match Exec.unreaped() {
+    :ok(exited) => for pid in exited { pids.push_unique(pid) }
+    :failed(cause) => fail CannotCleanUp { cause }
+  }
+
+  pids
+}
