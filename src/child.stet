@@ -2,6 +2,7 @@
 import exec
 import system
 import tasks
+import unix
 import ./reaper { Reaper }
 import ./runs { Outcome, Timing }
 import ./waits
@@ -52,18 +53,40 @@ fn time(
   timeout: Duration,
 ) -> Timing? {
   wait_after_start = waits.own_wait()
-  if tasks.limit_waits(timeout, () => Exec.wait_without_reaping(process)) is not :exited {
-    return none
+  var watch = waits.Watch.new(Exec.pid(process)), pause = min_pause
+  var wait_at_last_look = wait_after_start
+  loop {
+    time_left = timeout - (Clock.monotonic_micros() - started_at) * 1us
+    if ends_within(process, min(pause, time_left)) { break }
+    if time_left <= pause or tasks.is_canceled() { return none }
+
+    wait_at_last_look = waits.own_wait()
+    pause = look(edit watch, process)
   }
 
   // The clock counts whole microseconds, and no run takes none.
   elapsed = max(Clock.monotonic_micros() - started_at, 1)
-  wait_to_notice = waits.own_wait() - wait_after_start
+  wait_to_notice = waits.own_wait() - wait_at_last_look
   usage = waits.of_process(Exec.pid(process))
 
   // Our own waits hold up the stopwatch, unless it was the new child that had our processor.
   wait_to_start = max(wait_after_start - wait_before_start - usage.ran, 0)
-  Timing { elapsed, waited: wait_to_start + usage.waited + wait_to_notice }
+  Timing { elapsed, waited: wait_to_start + watch.total_at_end(usage) + wait_to_notice }
+}
+
+fn ends_within(process: exec.Child, limit: Duration) -> Bool {
+  tasks.limit_waits(limit, () => Exec.wait_without_reaping(process)) is :exited
+    or Exec.has_ended(process)
+}
+
+const min_pause = 10ms
+
+// Returns how long to pause before the next look, so that looking takes at most 1% of a processor.
+fn look(edit watch: waits.Watch, process: exec.Child) -> Duration {
+  nanos_before = Process.read_clock(:thread)
+  watch.look(() => Exec.has_ended(process))
+  cost = (Process.read_clock(:thread) - nanos_before) / 1000 * 1us
+  max(cost * 100, min_pause)
 }
 
 // `timing` is none for a process that had to be stopped.

@@ -1,7 +1,7 @@
 import exec { FakeExec, FakeStreams, Orphan, Script, Scripts }
 import sim
 import system { FakeDisk }
-import unix { FileControl, FileInfo }
+import unix { FakeProcess, FileControl, FileInfo }
 
 const own_file = "/proc/thread-self/schedstat"
 const child_file = "/proc/4000000/schedstat"  // The fake gives its first child this ID.
@@ -13,7 +13,7 @@ fn proc_files() -> FakeDisk {
   disk
 }
 
-with Exec, Scripts = FakeExec.new(), Net = FakeStreams.new()
+with Exec, Scripts = FakeExec.new(), Net = FakeStreams.new(), Process = FakeProcess.new()
 with Fs, Disk, FileInfo, FileControl = proc_files()
 
 fn run_script(script: Script) -> Outcome? {

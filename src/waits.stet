@@ -35,3 +35,54 @@ pub fn check_available() {
   text = io.read_text("/proc/thread-self/schedstat") catch io.Error { reason: :missing, .. } { "" }
   if parse_usage(text) is none or text.trim() == "0 0 0" { fail BadStatistics {} }
 }
+
+// Adds up the waits of a command that has other threads or processes. The kernel forgets a thread's
+// waits when it exits, so they're collected by looking now and then.
+pub type Watch {
+  leader: Int,
+  waited_by_thread: Map<Int, Size> = Map(),  // as of the latest look
+  total: Size = 0,
+}
+
+pub fn Watch.new(leader: Int) -> Watch { Watch { leader } }
+
+// Threads that wait at the same time delay the command only once, so each look adds the longest of
+// their new waits. A look ends early once `has_ended`, so as not to hold up the stopwatch.
+pub fn Watch.look(edit self, has_ended: fn() -> Bool) {
+  var processes: List<Int> = [@leader], longest = 0
+  while processes.pop() is some(pid) {
+    for thread in threads_of(pid) {
+      if has_ended() { break }
+      (usage, children) = read_thread(pid, thread) else continue
+      longest = max(longest, @new_wait(thread, usage))
+      @waited_by_thread[thread] = usage.waited
+      processes.append(children)
+    }
+  }
+
+  @total += longest
+}
+
+// The command's whole wait, given its leader's usage at the end.
+pub fn Watch.total_at_end(self, usage: Usage) -> Size { @total + @new_wait(@leader, usage) }
+
+fn Watch.new_wait(self, thread: Int, usage: Usage) -> Size {
+  earlier = @waited_by_thread.get(thread) else 0
+
+  // A count that has gone down belongs to a new thread with the same ID.
+  if usage.waited >= earlier { usage.waited - earlier } else { usage.waited }
+}
+
+// A process can exit, or hide itself by changing its user, at any step of a look. The errors vary
+// with the moment, so here and in `read_thread` any of them means that there's nothing to see.
+fn threads_of(pid: Int) -> List<Int> {
+  names = io.list_names("/proc/{pid}/task") catch io.Error(_) { return [] }
+  names.filter_map(name => name.to_int())
+}
+
+// Returns the thread's usage, and the processes that it has started.
+fn read_thread(pid: Int, thread: Int) -> (Usage, List<Int>)? {
+  usage = read_usage("/proc/{pid}/task/{thread}/schedstat") catch io.Error(_) { return none }
+  children = io.read_text("/proc/{pid}/task/{thread}/children") catch io.Error(_) { "" }
+  (usage, children.words().filter_map(word => word.to_int()))
+}

@@ -1,4 +1,42 @@
+import system { FakeDisk }
+import unix { FileControl, FileInfo }
+
+with Fs, Disk, FileInfo, FileControl = FakeDisk.new()
+
+fn set_thread(pid: Int, thread: Int, waited: Int, children: Str = "") {
+  Fs.write_file("/proc/{pid}/task/{thread}/schedstat", "1 {waited * 1000} 1\n")
+  Fs.write_file("/proc/{pid}/task/{thread}/children", children)
+}
+
 test "reads a schedstat file" {
   expect parse_usage("817083 13266 3\n") == Usage { ran: 817, waited: 13 }
   expect parse_usage(each("", "1 2", "1 x 3", "1 -2 3")) is none
+}
+
+test "waits at the same time count once, and waits one after another add up" {
+  var watch = Watch.new(10)
+  set_thread(10, 10, 5)
+  set_thread(10, 11, 300, children: "20 ")
+  set_thread(20, 20, 400)
+  watch.look(() => false)
+  expect watch.total == 400
+
+  // Process 20 has gone, and so has 21 by the time that it's read.
+  set_thread(10, 11, 350, children: "21 30 ")
+  set_thread(30, 30, 1000)
+  watch.look(() => false)
+  watch.look(() => false)
+  expect watch.total == 1400
+  expect watch.total_at_end(Usage { ran: 1, waited: 12 }) == 1407
+}
+
+test "a command with one thread has exactly that thread's wait" (steps: List<u16>, last: u16) {
+  var watch = Watch.new(10), waited = 0
+  for step in steps {
+    waited += step
+    set_thread(10, 10, waited)
+    watch.look(() => false)
+  }
+
+  expect watch.total_at_end(Usage { ran: 1, waited: waited + last }) == waited + last
 }
