@@ -1,6 +1,7 @@
 // Reads the options, runs the race and prints the report.
 import cli
 import io
+import sockets
 import system
 import ./child
 import ./commands
@@ -57,6 +58,9 @@ fn exit_code(ending: Ending) -> u8 {
   }
 }
 
+// How long the cleanup may take after a signal.
+const grace = 1m
+
 fn run(options: Options) -> u8 {
   programs = commands.parse(options.a, options.b)
   timeout = options.timeout else (options.budget / 4)
@@ -64,8 +68,14 @@ fn run(options: Options) -> u8 {
   cleaner = Reaper.new()
 
   var result = Race.new(options.rules())
-  ending = result.run(side => child.run(programs[Int(side)], timeout, cleaner))
+
+  // The children have groups of their own, so a terminal's signals reach only this process.
+  (ending, received) = sockets.until_signal([:int, :term, :hup, :quit], grace, () => {
+    result.run(side => child.run(programs[Int(side)], timeout, cleaner))
+  })
+
   io.write_stdout(report.write(result, ending, [options.a, options.b]))
+  if received is some(signal) { Signals.exit_with_signal(signal) }
   exit_code(ending)
 }
 

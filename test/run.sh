@@ -68,3 +68,18 @@ expect_all_gone
 # A shell that replaces itself with the program hands over its children, which aren't ours to kill.
 sh -c 'sleep 60 & echo $! > bystander; exec "$PROGRAM" -m 1000% --max-wait 100% true true' > out
 kill "$(cat bystander)" || stop "a process that no run started was killed"
+
+# A signal stops the run in progress, and still gives the report so far.
+: > pids
+"$PROGRAM" --margin 2% true 'sh messy.sh hang' > out &
+runner=$!
+for _ in $(seq 200); do
+  [ "$(wc -l < pids)" -lt 3 ] || break
+  sleep 0.05
+done
+kill -TERM "$runner"
+code=0
+wait "$runner" || code=$?
+[ "$code" = 143 ] || stop "expected to end by SIGTERM, but got exit code $code"
+expect_text 'the race was interrupted'
+expect_all_gone
