@@ -22,6 +22,10 @@ pub type Words = List<Text> where it.size > 0
 
 // Returns none if the task was canceled, or ran out of time, before the command ended.
 pub fn run(words: Words, timeout: Duration, cleaner: Reaper) -> Outcome? {
+  // Every way out of here, once the command has started, goes through the cleanup.
+  claim after exec.start(_, _) returned :started(_) { Reaper.clean_up called }
+  claim if succeeds and result is some(:timed(_)) { Reaper.clean_up returned :exited(0) }
+
   command = exec.any_command(words)
   wait_before_start = waits.own_wait()
   started_at = Clock.monotonic_micros()

@@ -40,6 +40,7 @@ pub type Race {
   health_a: Health = Health {},
   health_b: Health = Health {},
 }
+  claim @tally.evidence.boundary.error_rate == @rules.error_rate
 
 pub fn Race.new(rules: Rules) -> Race { Race { rules, tally: Tally.new(rules.error_rate) } }
 
@@ -49,6 +50,10 @@ pub fn Race.health(self, side: Side) -> Health {
 
 // `run_once` runs a command, and returns none if a cancel or the budget cut it short.
 pub fn Race.run<E>(edit self, run_once: fn(Side) -> Outcome? fails E) -> Ending {
+  claim if succeeds and result is :answered(verdict) {
+    @tally.evidence.verdict(@rules.margin) == verdict
+  }
+
   ending = tasks.limit_waits(@rules.budget, () => @run_pairs(run_once))
   ending else if tasks.is_canceled() { :interrupted } else { :out_of_time }
 }

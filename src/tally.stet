@@ -39,6 +39,20 @@ pub fn Tally.new(error_rate: ErrorRate) -> Tally { Tally { evidence: Evidence.ne
 pub fn Tally.pairs(self) -> Int { @kept.size + @discards.total() + @failed_pairs }
 
 pub fn Tally.add(edit self, a: Outcome, b: Outcome, max_wait: Percent) {
+  claim @pairs() == old @pairs() + 1
+
+  // A pair counts if both of its runs finished undisturbed, and otherwise leaves no trace in the
+  // times or the evidence.
+  claim if a is :timed(x)
+      and b is :timed(y)
+      and not x.is_disturbed(max_wait)
+      and not y.is_disturbed(max_wait) {
+    @kept == old @kept + [KeptPair { a: x.elapsed, b: y.elapsed }]
+      and is_permutation(@evidence.gaps, old @evidence.gaps + [gap(x.elapsed, y.elapsed)])
+  } else {
+    @kept == old @kept and @evidence == old @evidence
+  }
+
   (:timed(run_a), :timed(run_b)) = (a, b) else {
     @failed_pairs += 1
     return
