@@ -95,7 +95,6 @@ proof fn few_are_outside(gaps: [Int], rank: Int) {
   claim gaps.count(each => each < gaps[rank - 1]) < rank
   claim gaps.count(each => each > gaps[gaps.size - rank]) < rank
 
-  prove gaps[rank - 1..].count(each => each < gaps[rank - 1]) == 0
   prove gaps[..gaps.size - rank + 1].count(each => each > gaps[gaps.size - rank]) == 0
 }
 

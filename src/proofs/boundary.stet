@@ -20,13 +20,7 @@ proof fn alarms_are_bounded_by_wealth(error_rate: Int, heads: Int, tails: Int, l
     <= error_rate * winnings(heads, tails) * sequences(left)
 
   winnings_after_toss(heads, tails)
-  if is_lopsided(error_rate, heads, tails) {
-    mul_monotonic(
-      1_000_000 * factorial(heads + tails + 1),
-      error_rate * winnings(heads, tails),
-      sequences(left),
-    )
-  } else if left > 0 {
+  if left > 0 and not is_lopsided(error_rate, heads, tails) {
     alarms_are_bounded_by_wealth(error_rate, heads + 1, tails, left - 1)
     alarms_are_bounded_by_wealth(error_rate, heads, tails + 1, left - 1)
     cancel(
@@ -84,15 +78,12 @@ proof fn scale_rounding_down(value: Int, unit: Int, limit: Int, up: Int, down: I
   claim (value * up / down) * (down * unit) <= limit * up
 
   mul_monotonic(value * up / down * down, value * up, unit)
-  mul_monotonic(value * unit, limit, up)
 }
 
 proof fn goal_is_lopsided(wealth: Int, error_rate: Int, heads: Int, tails: Int) {
   require wealth >= goal and is_at_most_true_wealth(wealth, error_rate, heads, tails)
 
   claim is_lopsided(error_rate, heads, tails)
-
-  mul_monotonic(goal, wealth, factorial(heads + tails + 1))
 }
 
 proof fn longer_lead_is_lopsided(error_rate: Int, rare: Int, common: Int) {
@@ -101,12 +92,6 @@ proof fn longer_lead_is_lopsided(error_rate: Int, rare: Int, common: Int) {
   claim is_lopsided(error_rate, rare, common + 1)
 
   winnings_after_toss(rare, common)
-  mul_monotonic(
-    1_000_000 * factorial(rare + common + 1),
-    error_rate * winnings(rare, common),
-    2 * (common + 1),
-  )
-  mul_monotonic(rare + common + 2, 2 * (common + 1), factorial(rare + common + 1))
 }
 
 proof fn more_uneven_is_lopsided(error_rate: Int, rare: Int, common: Int, moved: Int) {
@@ -117,7 +102,6 @@ proof fn more_uneven_is_lopsided(error_rate: Int, rare: Int, common: Int, moved:
 
   if moved > 0 {
     winnings_after_toss(rare - 1, common)
-    mul_monotonic(2 * rare, 2 * (common + 1), winnings(rare - 1, common))
     mul_monotonic(winnings(rare, common), winnings(rare - 1, common + 1), error_rate)
     more_uneven_is_lopsided(error_rate, rare - 1, common + 1, moved - 1)
   }
