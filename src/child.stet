@@ -1,5 +1,6 @@
 // Runs a command once, times it, and leaves none of its processes behind.
 import exec
+import io
 import system
 import tasks
 import unix
@@ -27,7 +28,7 @@ pub fn run(words: Words, timeout: Duration, cleaner: Reaper) -> Outcome? {
   claim if succeeds and result is some(:timed(_)) { Reaper.clean_up returned :exited(0) }
 
   command = exec.any_command(words)
-  wait_before_start = waits.own_wait()
+  wait_before_start = waits.own_wait() catch io.Error { reason: :canceled, .. } { return none }
   started_at = Clock.monotonic_micros()
 
   // A `:tree` would clean up by itself, but its helper reaps the child before /proc can be read.

@@ -53,6 +53,12 @@ test "a run that's cut short is killed, and isn't called hung" {
   expect Exec.signals.has(:kill)
 }
 
+test "time that runs out just before the start isn't an error" {
+  cleaner = Reaper.new()
+  expect tasks.limit_waits(0s, () => run(["job"], 1s, cleaner)) is none
+  expect Exec.calls.is_empty()
+}
+
 test "what a run leaves behind is killed and reaped, but an earlier child isn't" {
   Exec.register("job", each(Script {}, Script { code: 1 }, Script { steps: [:sleep(1h)] }))
   Exec.orphans.push(Orphan { pid: 66, is_running: true })
