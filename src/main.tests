@@ -60,7 +60,7 @@ test "exits with 2 for a command that never works" {
     result = run_command("-m 2% --timeout 1s fails hangs")
     expect result.exit_code == 2
     expect result.stdout.contains(
-      "A failed in 5 of 5 runs, which weren't timed. The last one exited with code 3."
+      "A failed in 5 of 5 runs, warm-ups included. The last to fail exited with code 3."
     )
     expect result.stdout.contains("B failed in 5 of 5 runs")
     expect run_command("-m 2% quick typo") == CommandResult {

@@ -119,7 +119,7 @@ fn failure_line(result: Race, side: Side) -> Text? {
   failure = try health.last_failure
   share =
     "{health.failed.with_commas()} of {(health.failed + health.finished).with_noun("run", "runs")}"
-  "{side.label} failed in {share}, which weren't timed. The last one {failure}."
+  "{side.label} failed in {share}, warm-ups included. The last to fail {failure}."
 }
 
 // A median can't see a command that's very slow now and then, so this says when the means disagree.

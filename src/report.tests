@@ -58,7 +58,7 @@ test "no pair was kept" {
     B       -     -        -  ./new --fast
 
     2 pairs: 0 kept, 1 set aside for scheduling delays, 1 dropped for a failed run.
-    B failed in 1 of 2 runs, which weren't timed. The last one was still running at the timeout.
+    B failed in 1 of 2 runs, warm-ups included. The last to fail was still running at the timeout.
 
     """
 }
