@@ -18,3 +18,16 @@
 5. A run that crashed, hung or was cut short never counts as a timing, and nor does a warm-up.
 6. Nothing that a run started is still alive when the next run starts, or when the race ends.
 7. The race stops at the first pair that gives an answer, and never runs on past its budget.
+
+## Other rules
+- A margin is a share of the faster command's time. With 0%, any consistent difference wins.
+- The race ends with exit code 2 once a command has failed five times without ever working. One that
+  has worked is tried until the budget ends.
+- A program that can't be started, a kernel without scheduler statistics, or a process that can't be
+  killed ends the race at once, with exit code 2 and no report.
+- A run that the budget or a signal cuts short is neither a timing nor a failure.
+- A discard where both commands waited too long is blamed on neither.
+- The printed interval is rounded outward, to a hundredth of a percent.
+- Children that the runner had before the race, as after a shell's `exec`, are left alone. But an
+  orphan of theirs that appears during the race can't be told from a run's, and is killed.
+- After SIGINT, SIGTERM, SIGHUP or SIGQUIT, the program reports and then ends by that signal.
