@@ -71,7 +71,7 @@ fn time(
 
   // The clock counts whole microseconds, and no run takes none.
   elapsed = max(Clock.monotonic_micros() - started_at, 1)
-  wait_to_notice = waits.own_wait() - wait_at_last_look
+  wait_to_notice = waits.own_wait_since(wait_at_last_look)
   usage = waits.of_process(Exec.pid(process))
 
   // Our own waits hold up the stopwatch, unless it was the new child that had our processor.

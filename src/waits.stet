@@ -29,6 +29,11 @@ pub fn of_process(pid: Int) -> Usage { read_usage("/proc/{pid}/schedstat") }
 // How long the thread that holds the stopwatch has waited.
 pub fn own_wait() -> Size { read_usage("/proc/thread-self/schedstat").waited }
 
+// How much `own_wait` has grown since it returned `earlier`. It never shrinks on a sound kernel.
+pub fn own_wait_since(earlier: Size) -> Size {
+  Size.of(own_wait() - earlier) else fail BadStatistics {}
+}
+
 // A kernel that keeps no statistics has no such file, or fills it with zeros. Every run would then
 // look undisturbed.
 pub fn check_available() {

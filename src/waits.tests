@@ -13,6 +13,12 @@ test "reads a schedstat file" {
   expect parse_usage(each("", "1 2", "1 x 3", "1 -2 3")) is none
 }
 
+test "a count that goes backward is refused" {
+  Fs.write_file("/proc/thread-self/schedstat", "1 7000 1\n")
+  expect own_wait_since(5) == 2
+  expect own_wait_since(8) fails BadStatistics {}
+}
+
 test "waits at the same time count once, and waits one after another add up" {
   var watch = Watch.new(10)
   set_thread(10, 10, 5)
