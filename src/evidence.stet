@@ -21,8 +21,15 @@ pub fn gap(a: Elapsed, b: Elapsed) -> Int {
   claim if result > 0 { b > a }
   claim if result < 0 { a > b }
 
+  // Its size is right to a millionth, and is rounded toward 0.
+  claim if b >= a { result * a <= (b - a) * 1_000_000 < (result + 1) * a }
+  claim if a >= b { -result * b <= (a - b) * 1_000_000 < (-result + 1) * b }
+
   Int(i128(b - a) * million / min(a, b))
 }
+
+// Neither command gains by being called A.
+pub proof fn gap_is_even_handed(a: Elapsed, b: Elapsed) { claim gap(a, b) == -gap(b, a) }
 
 pub data Estimate { low: Int, median: Int, high: Int }
 

@@ -13,6 +13,8 @@ test gap {
   1000, 1100 => 100_000
   1100, 1000 => -100_000
   1, 1001    => 1_000_000_000
+  3, 5       => 666_666
+  5, 3       => -666_666
 }
 
 test median {
