@@ -86,6 +86,14 @@ pub fn Evidence.estimate(self) -> Estimate? {
   claim if result is some(found) { @is_too_few(@gaps.count(each => each < found.low)) }
   claim if result is some(found) { @is_too_few(@gaps.count(each => each > found.high)) }
 
+  // It's given as soon as the boundary allows, and is no wider than the boundary needs.
+  claim (result is none) == (@boundary.minority == 0)
+  claim if result is some(found) {
+    found.low == @gaps[@boundary.minority - 1]
+      and found.high == @gaps[@gaps.size - @boundary.minority]
+      and found.median == median(@gaps)
+  }
+
   rank = @boundary.minority
   if rank == 0 { return none }
   prove every rare in 0..rank { is_lopsided(@boundary.error_rate, rare, @gaps.size - rare) } by {
@@ -106,6 +114,18 @@ proof fn few_are_outside(gaps: [Int], rank: Int) {
 }
 
 pub fn Evidence.verdict(self, margin: Percent) -> Verdict? {
+  // It's the verdict on the interval that the report shows, at this margin.
+  claim if @estimate() is some(found) { result == found.verdict(margin) } else { result is none }
+
+  // Whatever the interval, the pairs that speak against a verdict are too few to be chance.
+  claim match result {
+    some(:faster(:a)) => @is_too_few(@gaps.count(each => each <= margin.ppm))
+    some(:faster(:b)) => @is_too_few(@gaps.count(each => each >= -margin.ppm))
+    some(:equal) => @is_too_few(@gaps.count(each => each > margin.ppm))
+      and @is_too_few(@gaps.count(each => each < -margin.ppm))
+    none => true
+  }
+
   // In a race against itself, which command takes a pair is a coin toss. So together with
   // `peeking_is_safe`, these say that neither wins more often than the error rate.
   claim if result == :faster(:a) { @is_too_few(@gaps.count(each => each <= 0)) }
@@ -116,6 +136,12 @@ pub fn Evidence.verdict(self, margin: Percent) -> Verdict? {
 
 pub fn median(ascending: [Int]) -> Int {
   require not ascending.is_empty()
+
+  // No more than half of the values are on either side of it.
+  claim if ascending.is_sorted() {
+    ascending.count(each => each < result) * 2 <= ascending.size
+      and ascending.count(each => each > result) * 2 <= ascending.size
+  }
 
   Int((i128(ascending[(ascending.size - 1) / 2]) + ascending[ascending.size / 2]) / 2)
 }

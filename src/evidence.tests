@@ -43,6 +43,19 @@ test "a verdict needs the whole interval on one side of the margin" {
   expect Estimate { low, median: (low + high) / 2, high }.verdict(margin) == expected
 }
 
+test "the pairs are judged against the margin" {
+  (gap_of_all, expected): (Int, Verdict) =
+    each((20_001, :faster(:a)), (20_000, :equal), (-20_000, :equal), (-20_001, :faster(:b)))
+  expect evidence_of(List.filled(7, gap_of_all)).verdict(margin) is none
+  expect evidence_of(List.filled(8, gap_of_all)).verdict(margin) == expected
+}
+
+test "pairs that disagree give no verdict, however many there are" {
+  (one, other) = each((-90_000, 90_000), (0, 90_000), (-90_000, 0))
+  expect evidence_of(List.filled_by(500, i => if i % 2 == 0 { one } else { other })).verdict(margin)
+    is none
+}
+
 test "swapping the commands mirrors the estimate" (pairs: List<(u32, u32)>) {
   times = pairs.map(((a, b)) => (Int(a) + 1, Int(b) + 1))
   forward = evidence_of(times.map(((a, b)) => gap(a, b))).estimate()
