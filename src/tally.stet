@@ -33,6 +33,8 @@ pub type Tally {
   pub readonly discards: Discards = Discards {},
   pub readonly failed_pairs: Size = 0,
 }
+  // The estimate and the table of times are about the same pairs.
+  claim is_permutation(@evidence.gaps, @kept.map(pair => gap(pair.a, pair.b)))
 
 pub fn Tally.new(error_rate: ErrorRate) -> Tally { Tally { evidence: Evidence.new(error_rate) } }
 
@@ -51,6 +53,17 @@ pub fn Tally.add(edit self, a: Outcome, b: Outcome, max_wait: Percent) {
       and is_permutation(@evidence.gaps, old @evidence.gaps + [gap(x.elapsed, y.elapsed)])
   } else {
     @kept == old @kept and @evidence == old @evidence
+  }
+
+  // A discard is put down to the runs that were disturbed, and a failure is never called a discard.
+  claim if a is :timed(x) and b is :timed(y) {
+    late_a = x.is_disturbed(max_wait)
+    late_b = y.is_disturbed(max_wait)
+    @discards.only_a == old @discards.only_a + Int(late_a and not late_b)
+      and @discards.only_b == old @discards.only_b + Int(late_b and not late_a)
+      and @discards.both == old @discards.both + Int(late_a and late_b)
+  } else {
+    @discards == old @discards and @failed_pairs == old @failed_pairs + 1
   }
 
   (:timed(run_a), :timed(run_b)) = (a, b) else {
