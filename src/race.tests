@@ -85,6 +85,19 @@ test "the budget ends the race, even in the middle of a run" {
   expect race.health(:a).failed == 0 and race.health(:b).failed == 0
 }
 
+test "no run starts after the budget, even if the last one's cleanup took it past the end" {
+  // The budget runs out during the first run of a pair, or during the second.
+  (cleanup, expected_runs) = each((25s, 3), (16s, 4))
+  var race = Race.new(usual), count = 0
+  ending = race.run(_ => {
+    count += 1
+    _ = tasks.uncanceled(forever, () => tasks.sleep(cleanup))
+    :timed(Timing { elapsed: 1000, waited: 0 })
+  })
+
+  expect ending == :out_of_time and count == expected_runs
+}
+
 test "a cancel isn't taken for the end of the budget" {
   var race = Race.new(usual)
   expect tasks.limit_waits(1s, () => race.run(_ => run_for(400_000))) == :interrupted
