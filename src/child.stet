@@ -27,6 +27,10 @@ pub fn run(words: Words, timeout: Duration, cleaner: Reaper) -> Outcome? {
   claim after exec.start(_, _) returned :started(_) { Reaper.clean_up called }
   claim if succeeds and result is some(:timed(_)) { Reaper.clean_up returned :exited(0) }
 
+  // The command gets a group of its own, and a cleanup that fails is never passed over.
+  claim before exec.start(_, start) { start.group is :new_group }
+  claim if succeeds { Reaper.clean_up never failed }
+
   command = exec.any_command(words)
   wait_before_start = waits.own_wait() catch io.Error { reason: :canceled, .. } { return none }
   started_at = Clock.monotonic_micros()

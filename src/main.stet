@@ -11,6 +11,9 @@ import ./reaper { Reaper }
 import ./report
 import ./waits
 
+// No process is started without the cleanup that `child.run` promises.
+claim never uses programs except [child.run, Reaper.new]
+
 type CommandLine = Text where not it.is_blank(), "can't be blank"
 type Span = Duration where it > 0s, "has to be more than 0s"
 

@@ -16,6 +16,8 @@ pub CannotCleanUp is Shown {
 pub type Reaper { bystanders: List<Int> }
 
 pub fn Reaper.new() -> Reaper {
+  claim if succeeds { Exec.adopt_orphans returned :done }
+
   // A process whose parent dies then becomes our child, so it can be found.
   if Exec.adopt_orphans() is :failed(cause) { fail CannotCleanUp { cause } }
   Reaper { bystanders: orphans() }
@@ -24,6 +26,27 @@ pub fn Reaper.new() -> Reaper {
 // Kills the leader's group and whatever escaped from it, and waits until they're all gone. Returns
 // how the leader itself ended.
 pub fn Reaper.clean_up(self, leader: exec.Child) -> exec.StopResult {
+  // It only returns once the kernel, asked after the last kill, lists no child but the bystanders.
+  claim if succeeds {
+    last Exec.adopted returned :ok(running)
+      and last Exec.unreaped returned :ok(exited)
+      and every pid in running + exited { @bystanders.has(pid) }
+  }
+
+  claim if succeeds {
+    after exec.stop returned _ { Exec.adopted called }
+  }
+
+  // In the other order, a process that exited in between would be in neither list.
+  claim if succeeds {
+    after Exec.adopted returned _ { Exec.unreaped called }
+  }
+
+  // The leader's group is always killed, and a bystander never is.
+  claim exec.stop(leader, :kill, _) called
+  claim if succeeds { result is not :timed_out }
+  claim before Exec.take_adopted(pid) { not @bystanders.has(pid) }
+
   tasks.uncanceled(forever, () => {
     // The leader hasn't been reaped, so its ID can't yet name somebody else's group.
     end = kill(leader)
@@ -57,14 +80,27 @@ fn kill(process: exec.Child) -> exec.StopResult {
 
 // The children that we didn't start, alive or not.
 fn orphans() -> List<Int> {
+  claim if succeeds {
+    last Exec.adopted returned :ok(running)
+      and last Exec.unreaped returned :ok(exited)
+      and every pid in running + exited { result.has(pid) }
+  }
+
   var pids = match Exec.adopted() {
     :ok(running) => running
     :failed(cause) => fail CannotCleanUp { cause }
   }
 
+  spec listed = pids
+
   // One that has only just exited is in both lists.
   match Exec.unreaped() {
-    :ok(exited) => for pid in exited { pids.push_unique(pid) }
+    :ok(exited) => for at, pid in exited {
+      invariant every each in listed { pids.has(each) }
+      invariant every each in exited[..at] { pids.has(each) }
+
+      pids.push_unique(pid)
+    }
     :failed(cause) => fail CannotCleanUp { cause }
   }
 

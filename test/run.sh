@@ -40,8 +40,14 @@ race 2 --margin 2% true 'kill -SEGV $$'
 expect_text 'B failed in 5 of 5 runs'
 expect_text SIGSEGV
 
-# Each run first looks for survivors of earlier runs. Then it leaves one process in its group and
-# one outside it, and either succeeds, crashes or hangs.
+# Each run first looks for survivors of earlier runs. Then it leaves one process in its group, one
+# outside it, and a line of three that each leave their parent's group. Last, it either succeeds,
+# crashes or hangs.
+cat > nest.sh <<'END'
+echo $$ >> pids
+if [ "$1" -gt 1 ]; then setsid sh nest.sh $(($1 - 1)) & fi
+exec sleep 60 > /dev/null
+END
 cat > messy.sh <<'END'
 for pid in $(cat pids); do
   if [ -e "/proc/$pid" ]; then echo "$pid" >> survivors; fi
@@ -50,6 +56,7 @@ trap '' TERM
 sleep 60 & echo $! >> pids
 setsid sleep 60 & echo $! >> pids
 echo $$ >> pids
+: "$(setsid sh nest.sh 3 &)"  # This waits until all three have started.
 case $1 in
   crash) kill -KILL $$ ;;
   hang) kill -STOP $$ ;;
@@ -74,7 +81,7 @@ kill "$(cat bystander)" || stop "a process that no run started was killed"
 "$PROGRAM" --margin 2% true 'sh messy.sh hang' > out &
 runner=$!
 for _ in $(seq 200); do
-  [ "$(wc -l < pids)" -lt 3 ] || break
+  [ "$(wc -l < pids)" -lt 6 ] || break
   sleep 0.05
 done
 kill -TERM "$runner"
