@@ -30,4 +30,5 @@
 - The printed interval is rounded outward, to a hundredth of a percent.
 - Children that the runner had before the race, as after a shell's `exec`, are left alone. But an
   orphan of theirs that appears during the race can't be told from a run's, and is killed.
-- After SIGINT, SIGTERM, SIGHUP or SIGQUIT, the program reports and then ends by that signal.
+- After SIGINT, SIGTERM, SIGHUP, SIGQUIT or SIGXCPU, the program reports and then ends by that
+  signal, even if the report can't be written.

@@ -73,12 +73,13 @@ fn run(options: Options) -> u8 {
   var result = Race.new(options.rules())
 
   // The children have groups of their own, so a terminal's signals reach only this process.
-  (ending, received) = sockets.until_signal([:int, :term, :hup, :quit], grace, () => {
+  (ending, received) = sockets.until_signal([:int, :term, :hup, :quit, :xcpu], grace, () => {
     result.run(side => child.run(programs[Int(side)], timeout, cleaner))
   })
 
-  io.write_stdout(report.write(result, ending, [options.a, options.b]))
+  // This takes effect when main returns. It comes first since the report may have no reader left.
   if received is some(signal) { Signals.exit_with_signal(signal) }
+  io.write_stdout(report.write(result, ending, [options.a, options.b]))
   exit_code(ending)
 }
 

@@ -1,7 +1,9 @@
 // These tests run the real main on a simulated machine.
 import exec { Script }
 import sim
-import server/scenarios { CommandResult, run_command, write_file }
+import tasks
+import unix
+import server/scenarios { CommandResult, run_command, start_command, write_file }
 
 with scenarios
 
@@ -67,6 +69,34 @@ test "exits with 2 for a command that never works" {
       exit_code: 2,
       stderr: "fair-race: can't run typo: no such file or folder\n",
     }
+  })
+}
+
+test "a signal kills the run in progress, gives the report so far, and then ends the program" {
+  (signal, code): (unix.SignalKind, Int) =
+    each((:hup, 129), (:int, 130), (:quit, 131), (:term, 143), (:xcpu, 152))
+  with_tool(() => {
+    runner = start_command("-m 2% -w 0 slow quick")
+    _ = tasks.sleep(80ms)  // This is early in the fourth pair.
+    runner.signal(signal)
+
+    expect runner.wait_for_exit(2ms) == code
+    expect runner.stdout().starts_with("No answer: the race was interrupted.")
+    expect runner.stdout().ends_with(
+      "3 pairs: 3 kept, 0 set aside for scheduling delays, 0 dropped for a failed run.\n"
+    )
+    expect Exec.calls.size == 7
+  })
+}
+
+// Ctrl-C also ends the reader in `fair-race … | tee log`.
+test "a signal still ends the program if nobody is left to read the report" {
+  with_tool(() => {
+    runner = start_command("-m 2% slow quick")
+    _ = tasks.sleep(80ms)
+    runner.close_output()
+    runner.signal(:int)
+    expect runner.wait_for_exit(1s) == 130
   })
 }
 

@@ -76,17 +76,22 @@ expect_all_gone
 sh -c 'sleep 60 & echo $! > bystander; exec "$PROGRAM" -m 1000% --max-wait 100% true true' > out
 kill "$(cat bystander)" || stop "a process that no run started was killed"
 
-# A signal stops the run in progress, and still gives the report so far.
-: > pids
-"$PROGRAM" --margin 2% true 'sh messy.sh hang' > out &
-runner=$!
-for _ in $(seq 200); do
-  [ "$(wc -l < pids)" -lt 6 ] || break
-  sleep 0.05
+# A signal stops the run in progress, and still gives the report so far. A shell has its background
+# jobs ignore SIGINT and SIGQUIT, which env undoes.
+ulimit -c 0
+for signal in HUP INT QUIT TERM XCPU; do
+  : > pids
+  env --default-signal "$PROGRAM" --margin 2% true 'sh messy.sh hang' > out &
+  runner=$!
+  for _ in $(seq 200); do
+    [ "$(wc -l < pids)" -lt 6 ] || break
+    sleep 0.05
+  done
+  kill -s "$signal" "$runner"
+  code=0
+  wait "$runner" || code=$?
+  [ "$code" -gt 128 ] && [ "$(kill -l "$code")" = "$signal" ] ||
+    stop "expected to end by SIG$signal, but got exit code $code"
+  expect_text 'the race was interrupted'
+  expect_all_gone
 done
-kill -TERM "$runner"
-code=0
-wait "$runner" || code=$?
-[ "$code" = 143 ] || stop "expected to end by SIGTERM, but got exit code $code"
-expect_text 'the race was interrupted'
-expect_all_gone
