@@ -27,6 +27,9 @@ pub fn run(words: Words, timeout: Duration, cleaner: Reaper) -> Outcome? {
   claim after exec.start(_, _) returned :started(_) { Reaper.clean_up called }
   claim if succeeds and result is some(:timed(_)) { Reaper.clean_up returned :exited(0) }
 
+  // A time is the stopwatch's own.
+  claim if succeeds and result is some(:timed(timing)) { time returned some(timing) }
+
   // The command gets a group of its own, and a cleanup that fails is never passed over.
   claim before exec.start(_, start) { start.group is :new_group }
   claim if succeeds { Reaper.clean_up never failed }
@@ -61,6 +64,10 @@ fn time(
   wait_before_start: Size,
   timeout: Duration,
 ) -> Timing? {
+  claim if succeeds {
+    last ends_within returned has_ended and (result is not none) == has_ended
+  }
+
   wait_after_start = waits.own_wait()
   var watch = waits.Watch.new(Exec.pid(process)), pause = min_pause
   var wait_at_last_look = wait_after_start

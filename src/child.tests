@@ -39,6 +39,63 @@ test "a delay in noticing that the child has ended counts as waiting" {
   expect outcome == :timed(Timing { elapsed: 5000, waited: 1200 })
 }
 
+test "a delay in starting the child counts as waiting, apart from the child's own time to run" {
+  sim.set_max_delay(0ms)  // The times below are exact.
+
+  // In microseconds. The child runs for 4000 and waits for 300.
+  (own_wait, expected) = each((0, 300), (4000, 300), (4001, 301), (9000, 5300))
+  Fs.read.answer_next(:ok(copy "1 50000000 3\n".bytes))  // This is read just before the start.
+  Fs.write_file(own_file, "1 {(50_000 + own_wait) * 1000} 4\n")
+  expect run_script(Script { steps: [:sleep(15ms)] })
+    == :timed(Timing { elapsed: 15_000, waited: expected })
+}
+
+// These add up as a run goes on, so they would get a slow command's runs set aside.
+test "our own waits in the middle of a run don't count" {
+  sim.set_max_delay(0ms)  // The times below are exact.
+  (outcome, _) = tasks.all(
+    () => run_script(Script { steps: [:sleep(505ms)] }) catch _ { none },
+    () => {
+      _ = tasks.sleep(205ms)
+      Fs.write_file(own_file, "5000000 90007000 4\n")
+    },
+  )
+  expect outcome == :timed(Timing { elapsed: 505_000, waited: 300 })
+}
+
+test "the wait of a subprocess counts, even if it's gone before the run ends" {
+  sim.set_max_delay(0ms)  // The times below are exact.
+  Fs.write_file("/proc/4000000/task/4000000/schedstat", "1 100000 1\n")
+  Fs.write_file("/proc/4000000/task/4000000/children", "55 ")
+  Fs.write_file("/proc/55/task/55/schedstat", "1 8000000 1\n")
+  (outcome, _) = tasks.all(
+    () => run_script(Script { steps: [:sleep(55ms)] }) catch _ { none },
+    () => {
+      _ = tasks.sleep(15ms)
+      _ = Fs.files.swap_remove("/proc/55/task/55/schedstat")
+    },
+  )
+
+  // The leader's first 100 overlapped with the subprocess's wait, and its other 200 came later.
+  expect outcome == :timed(Timing { elapsed: 55_000, waited: 8200 })
+}
+
+test "a run that ends before the timeout has its exact time, wherever the looks fall" {
+  sim.set_max_delay(0ms)  // The times below are exact.
+  length = each(1, 9, 10, 11, 25, 990, 999)
+  expect run_script(Script { steps: [:sleep(length * 1ms)] })
+    == :timed(Timing { elapsed: length * 1000, waited: 300 })
+}
+
+test "a run whose wait can't be read is an error, and is still cleaned up" {
+  Exec.register("job", Script {})
+  cleaner = Reaper.new()
+  Exec.orphans.push(Orphan { pid: 77, is_running: true })
+  Fs.write_file(child_file, "nonsense")
+  expect run(["job"], 1s, cleaner) fails waits.BadStatistics {}
+  expect Exec.orphans.is_empty()
+}
+
 test "a run that fails has no time" { expect run_script(Script { code: 3 }) == :failed(:exited(3)) }
 
 test "a run that hangs is killed at the timeout" {

@@ -36,6 +36,23 @@ test "waits at the same time count once, and waits one after another add up" {
   expect watch.total_at_end(Usage { ran: 1, waited: 12 }) == 1407
 }
 
+test "a new thread that has an old one's ID starts from nothing" {
+  var watch = Watch.new(10)
+  for waited in [500, 30] {
+    set_thread(10, 11, waited)
+    watch.look(() => false)
+  }
+
+  expect watch.total == 530
+}
+
+test "a look stops when the command ends, and loses none of the leader's wait" {
+  var watch = Watch.new(10)
+  set_thread(10, 10, 500)
+  watch.look(() => true)
+  expect watch.total == 0 and watch.total_at_end(Usage { ran: 1, waited: 500 }) == 500
+}
+
 test "a command with one thread has exactly that thread's wait" (steps: List<u16>, last: u16) {
   var watch = Watch.new(10), waited = 0
   for step in steps {
