@@ -16,11 +16,16 @@ fn with_tool(scene: fn()) {
     Exec.register("fails", Script { code: 3 })
     Exec.register("hangs", Script { steps: [:sleep(1h)] })
 
-    // The fake numbers its children from 4,000,000.
     write_file("/proc/thread-self/schedstat", "1 0 1\n")
-    for pid in 4_000_000..4_000_040 { write_file("/proc/{pid}/schedstat", "1 0 1\n") }
+    set_every_wait(0)
     scene()
   })
+}
+
+// Each run will have waited for this many microseconds. The fake numbers its children from
+// 4,000,000.
+fn set_every_wait(waited: Int) {
+  for pid in 4_000_000..4_000_040 { write_file("/proc/{pid}/schedstat", "1 {waited * 1000} 1\n") }
 }
 
 test "names the faster command" {
@@ -47,6 +52,56 @@ test "the options reach the race" {
     expect result.stdout.starts_with("A and B are effectively equal, to within 60%.")
     expect result.stdout.contains("(99% interval") and result.stdout.contains("11 pairs: 11 kept")
     expect Exec.calls.size == 24
+  })
+}
+
+test "a run may wait for 5% of its time, unless --max-wait says otherwise" {
+  (option, limit) = each(("", 500), ("--max-wait 20%", 2000))
+  is_over = each(false, true)
+  with_tool(() => {
+    set_every_wait(limit + Int(is_over))
+    report = run_command("-m 2% -w 0 -b 75ms {option} quick quick").stdout
+    expect report.contains(if is_over { "0 kept, 3 set aside" } else { "3 kept, 0 set aside" })
+  })
+}
+
+test "a run is hung after a quarter of the budget, unless --timeout says otherwise" {
+  (options, timeout) = each(("", 15s), ("--budget 4s", 1s), ("--budget 4s --timeout 1.5s", 1.5s))
+  with_tool(() => {
+    Exec.register("in-time", Script { steps: [:sleep(timeout - 1ms)] })
+    Exec.register("too-late", Script { steps: [:sleep(timeout + 1ms)] })
+    report = run_command("-m 2% {options} in-time too-late").stdout
+    expect report.contains("B failed in") and report.contains("still running at the timeout")
+    expect not report.contains("A failed in")
+  })
+}
+
+test "the budget is a minute, unless --budget says otherwise" {
+  (option, budget) = each(("", 1m), ("--budget 5s", 5s))
+  with_tool(() => {
+    runner = start_command("-m 2% --timeout 2h {option} quick hangs")
+    expect runner.wait_for_exit(budget - 10ms) is none
+    expect runner.wait_for_exit(20ms) == 1
+  })
+}
+
+test "three pairs warm up, unless --warm-ups says otherwise" {
+  (option, pairs) = each(("", 3), ("--warm-ups 0", 0), ("--warm-ups 5", 5))
+  with_tool(() => {
+    expect run_command("-m 2% {option} slow quick").stdout.contains("8 pairs: 8 kept")
+    expect Exec.calls.size == 2 * (pairs + 8)
+  })
+}
+
+test "a kernel without scheduler statistics runs nothing" {
+  with_tool(() => {
+    write_file("/proc/thread-self/schedstat", "0 0 0\n")
+    expect run_command("-m 2% slow quick") == CommandResult {
+      exit_code: 2,
+      stderr: "fair-race: this kernel doesn't report scheduling delays in /proc/PID/schedstat\n",
+    }
+
+    expect Exec.calls.is_empty()
   })
 }
 
