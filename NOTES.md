@@ -27,7 +27,8 @@
   killed ends the race at once, with exit code 2 and no report.
 - A run that the budget or a signal cuts short is neither a timing nor a failure.
 - A discard where both commands waited too long is blamed on neither.
-- The printed interval is rounded outward, to a hundredth of a percent.
+- The printed interval is rounded outward, to a hundredth of a percent. An end that this would take
+  to the other side of the margin is printed with four decimal places.
 - Children that the runner had before the race, as after a shell's `exec`, are left alone. But an
   orphan of theirs that appears during the race can't be told from a run's, and is killed.
 - After SIGINT, SIGTERM, SIGHUP, SIGQUIT or SIGXCPU, the program reports and then ends by that

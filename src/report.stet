@@ -44,14 +44,7 @@ fn estimate_line(result: Race) -> Text {
   estimate = result.tally.evidence.estimate()
     else return "Typically, {comparison(middle)} (too few pairs for a {confidence} interval)."
 
-  // The interval is about the same command as the comparison, and is rounded outward.
-  (low, high) = if middle >= 0 {
-    (estimate.low, estimate.high)
-  } else {
-    (-estimate.high, -estimate.low)
-  }
-
-  range = "{signed_percent(low, :floor)} to {signed_percent(high, :ceiling)}"
+  range = interval(estimate, result.rules.margin)
   "Typically, {comparison(middle)} ({confidence} interval: {range})."
 }
 
@@ -63,13 +56,72 @@ fn comparison(difference: Int) -> Text {
   "{slower.label} takes {amount}% longer than {slower.other().label}"
 }
 
-// A negative gap is a share of this command's own time, so it's converted to one of the other's.
-fn signed_percent(difference: Int, rounding: Round) -> Text {
-  amount = Hundredths.units(
-    difference.mul_div(10_000, million + max(-difference, 0), rounding)
-      else panic("it only shrinks")
+fn interval(estimate: Estimate, margin: Percent) -> Text {
+  proved require estimate.low <= estimate.median <= estimate.high
+
+  (low, high) = printed_ends(estimate, margin)
+  "{signed_percent(low)} to {signed_percent(high)}"
+}
+
+const hundredth = 100  // of a percent, in millionths
+
+// How much longer the typically slower command takes, in millionths of the other's time.
+fn printed_ends(estimate: Estimate, margin: Percent) -> (Int, Int) {
+  proved require estimate.low <= estimate.median <= estimate.high
+
+  // Whoever reads the interval finds that it bears out the verdict.
+  claim match estimate.verdict(margin) {
+    some(:faster(_)) => result.0 > margin.ppm
+    some(:equal) => -margin.ppm <= result.0 and result.1 <= margin.ppm
+    none => true
+  }
+
+  // It covers the whole estimate, and less than a hundredth of a percent more at each end.
+  claim if estimate.median >= 0 {
+    is_just_below(result.0, estimate.low) and 0 <= result.1 - estimate.high < 100
+  } else {
+    is_just_below(result.0, -estimate.high) and 0 <= result.1 + estimate.low < 100
+  }
+
+  (low_gap, high) = if estimate.median >= 0 {
+    (estimate.low, estimate.high)
+  } else {
+    (-estimate.high, -estimate.low)
+  }
+
+  // A negative gap is a share of this command's own time, so it's converted to one of the other's.
+  low = if low_gap >= 0 { low_gap } else { -share_of_longer(-low_gap) }
+
+  // Each end is rounded outward, unless that would take it to the other side of the margin.
+  down = low.floor_div(hundredth) * hundredth
+  up = high.ceil_div(hundredth) * hundredth
+  (
+    if down <= margin.ppm < low or down < -margin.ppm <= low { low } else { down },
+    if high <= margin.ppm < up { high } else { up },
   )
-  if amount.units > 0 { "+{amount}%" } else { "{amount}%" }
+}
+
+spec fn is_just_below(printed: Int, exact_gap: Int) -> Bool {
+  whole = 1_000_000 + max(-exact_gap, 0)
+  printed * whole <= exact_gap * 1_000_000 < (printed + 100) * whole
+}
+
+// Turns a share of the shorter of two times into one of the longer, rounded up.
+fn share_of_longer(of_shorter: Int) -> Int {
+  longer = i128(of_shorter) + million
+  Int((i128(of_shorter) * million + longer - 1) / longer)
+}
+
+type TenThousandths = Decimal(4)
+
+fn signed_percent(ppm: Int) -> Text {
+  amount = if ppm % hundredth == 0 {
+    Hundredths.units(ppm / hundredth).text()
+  } else {
+    TenThousandths.units(ppm).text()
+  }
+
+  if ppm > 0 { "+{amount}%" } else { "{amount}%" }
 }
 
 fn times_table(books: Tally, commands: [Text; 2]) -> Text {

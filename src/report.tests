@@ -4,10 +4,10 @@ import ./runs { Outcome, Timing }
 fn took(elapsed: Elapsed, waited: Size = 0) -> Outcome { :timed(Timing { elapsed, waited }) }
 
 // The report on a race whose commands have these outcomes, and whose time then runs out.
-fn report_on(pairs: [(Outcome, Outcome)]) -> Text {
+fn report_on(pairs: [(Outcome, Outcome)], margin: Size = 20_000) -> Text {
   var runs_so_far = 0
   var result = Race.new(Rules {
-    margin: Percent { ppm: 20_000 },
+    margin: Percent { ppm: margin },
     error_rate: 50_000,
     max_wait: Percent { ppm: 50_000 },
     warm_ups: 0,
@@ -46,6 +46,16 @@ test "a tie" {
           median     mean  slowest  command
       A  2.000 s  2.000 s  2.000 s  ./old
       """)
+}
+
+test "rounding doesn't leave a verdict saying more than its interval" {
+  (margin, time_b, expected) = each(
+    (20_000, 1_020_001, "+2.0001% to +2.01%"),  // faster by more than 2%
+    (0, 1_000_050, "+0.0050% to +0.01%"),       // faster by more than 0%
+    (1250, 1_001_260, "+0.1260% to +0.13%"),    // faster by more than 0.125%
+    (1250, 1_001_240, "+0.12% to +0.1240%"),    // equal to within 0.125%
+  )
+  expect report_on(List.filled(8, (took(1_000_000), took(time_b))), margin).contains(expected)
 }
 
 test "no pair was kept" {
@@ -88,10 +98,14 @@ test "a command that's very slow now and then isn't passed off as equal" {
   )
 }
 
-test signed_percent {
-  12_345, :floor     => "+1.23%"
-  12_345, :ceiling   => "+1.24%"
-  0, :floor          => "0.00%"
-  -1, :floor         => "-0.01%"
-  -1_000_000, :floor => "-50.00%"
+test "an interval is rounded outward, and is about the slower command" {
+  (low, median_gap, high, expected) = each(
+    (12_345, 12_345, 12_345, "+1.23% to +1.24%"),
+    (-12_345, -12_345, -12_345, "+1.23% to +1.24%"),
+    (0, 0, 0, "0.00% to 0.00%"),
+    (-1, 0, 1, "-0.01% to +0.01%"),
+    (-1_000_000, 0, 0, "-50.00% to 0.00%"),
+    (-3000, -1, 1_000_000, "-50.00% to +0.30%"),
+  )
+  expect interval(Estimate { low, median: median_gap, high }, Percent { ppm: 20_000 }) == expected
 }
