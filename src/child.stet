@@ -68,6 +68,11 @@ fn time(
     last ends_within returned has_ended and (result is not none) == has_ended
   }
 
+  // The clock stops before the last reads of /proc, which would otherwise add to every time.
+  claim before Clock.monotonic_micros() {
+    waits.own_wait_since never called and waits.of_process never called
+  }
+
   wait_after_start = waits.own_wait()
   var watch = waits.Watch.new(Exec.pid(process)), pause = min_pause
   var wait_at_last_look = wait_after_start

@@ -98,6 +98,12 @@ test "a run whose wait can't be read is an error, and is still cleaned up" {
 
 test "a run that fails has no time" { expect run_script(Script { code: 3 }) == :failed(:exited(3)) }
 
+test outcome {
+  Timing { elapsed: 9, waited: 1 }, :exited(0)  => :timed(Timing { elapsed: 9, waited: 1 })
+  Timing { elapsed: 9, waited: 1 }, :killed(11) => :failed(:killed(11))
+  none, :exited(0)                              => :failed(:hung)
+}
+
 test "a run that hangs is killed at the timeout" {
   began = Clock.monotonic()
   expect run_script(Script { steps: [:sleep(1h)], ignores_signals: true }) == :failed(:hung)
@@ -108,6 +114,23 @@ test "a run that hangs is killed at the timeout" {
 test "a run that's cut short is killed, and isn't called hung" {
   expect tasks.limit_waits(300ms, () => run_script(Script { steps: [:sleep(1h)] })) is none
   expect Exec.signals.has(:kill)
+}
+
+test "a run that's only just too long is hung, even between two looks" {
+  sim.set_max_delay(0ms)  // The times below are exact.
+  Exec.register("job", Script { steps: [:sleep(27ms)] })
+  expect run(["job"], 25ms, Reaper.new()) == :failed(:hung)
+}
+
+test "a run that has ended isn't called hung because we were late to look" {
+  Exec.register("job", Script {})
+  expect run(["job"], 0s, Reaper.new()) is some(:timed(_))
+}
+
+test "a run that ends just as it's cut short is neither a time, a failure nor an error" {
+  sim.set_max_delay(0ms)  // The two have to come at the same moment.
+  script = Script { steps: [:sleep(5ms)], code: each(0, 1) }
+  expect tasks.limit_waits(5ms, () => run_script(script)) is none
 }
 
 test "time that runs out just before the start isn't an error" {

@@ -9,3 +9,8 @@ test "if either command needs a shell, both get one" {
   expect a == ["/bin/sh", "-c", "--", line] and b == ["/bin/sh", "-c", "--", "new"]
   expect parse("new", line) == [b, a]
 }
+
+test "each character that's special to a shell gets one" {
+  special = each("|&;<>()$`\\\"'*?[#~!\{\t\n".char_list())
+  expect parse("a {special}b", "new")[0][0] == "/bin/sh"
+}

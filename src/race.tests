@@ -124,6 +124,17 @@ test "gives up on a command that has never worked" {
   expect race.health(culprit).failed == 5
 }
 
+test "a command that has worked once is tried until the budget ends" {
+  culprit = each(Side.all)
+  var race = Race.new(usual), has_worked = false
+  ending = race.run(side => {
+    outcome = try run_for(100_000)
+    if side == culprit and replace(edit has_worked, true) { :failed(:exited(1)) } else { outcome }
+  })
+
+  expect ending == :out_of_time and race.health(culprit).failed > 250
+}
+
 test "disturbed pairs never give an answer" {
   var race = Race.new(usual)
   expect race.run(side => if side is :a { run_for(100_000) } else { run_for(200_000, 100_000) })

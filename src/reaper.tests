@@ -52,10 +52,12 @@ fn make_next_kill_fail() {
   for _ in 0..3 { Exec.signal.answer_next(:done) }
 }
 
-test "a process that's slow to die is waited for" {
+test "a process that's slow to die is waited for, even past the budget" {
   cleaner = Reaper.new()
   make_next_kill_fail()
-  expect cleaner.clean_up(start_leader(lifetime: 20s)) == :exited(0)
+  leader = start_leader(lifetime: 20s)
+  budget_left = each(1m, 0s)
+  expect tasks.limit_waits(budget_left, () => cleaner.clean_up(leader)) == :exited(0)
 }
 
 test "a process that won't die is an error" {

@@ -36,6 +36,14 @@ test "waits at the same time count once, and waits one after another add up" {
   expect watch.total_at_end(Usage { ran: 1, waited: 12 }) == 1407
 }
 
+test "a thread that exits during a look doesn't hide the others" {
+  var watch = Watch.new(10)
+  set_thread(10, 12, 700)
+  for gone in [11, 13] { Fs.write_file("/proc/10/task/{gone}/children", "") }
+  watch.look(() => false)
+  expect watch.total == 700
+}
+
 test "a new thread that has an old one's ID starts from nothing" {
   var watch = Watch.new(10)
   for waited in [500, 30] {

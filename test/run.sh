@@ -33,6 +33,11 @@ expect_text 'B is faster'
 race 0 --margin 50% --max-wait 100% 'sleep 0.02' 'sleep 0.02'
 expect_text 'effectively equal'
 
+# A command can't read our input, or write in the report.
+echo input | race 0 --margin 1000% --max-wait 100% 'cat >> seen' 'echo noise; echo noise >&2'
+[ ! -s seen ] || stop "a command read our input"
+! grep -qx noise out || stop "a command's output was shown"
+
 race 2 --margin 2% true ./missing
 expect_text "can't run ./missing"
 
