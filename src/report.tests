@@ -90,6 +90,46 @@ test "names the command that caused most of the discards, and only then" (
   expect text.contains("B caused most") == (discards.count(((a, _)) => not a) * 2 > discards.size)
 }
 
+test "the blame is shown beside a verdict too, with its counts" {
+  discards = List.filled(3, (took(1000), took(1000, 900)))
+    + [(took(1000, 900), took(1000)), (took(1000, 900), took(1000, 900))]
+  text = report_on(discards + List.filled(8, (took(2000), took(1000))))
+  expect text.starts_with("B is faster")
+  expect text.contains("13 pairs: 8 kept, 5 set aside for scheduling delays, 0 dropped")
+  expect text.contains("\nB caused most of the discards (3 of 5).")
+}
+
+test "the table has the kept pairs' times, in whatever order they came" {
+  text = report_on([
+    (took(9000), took(1000)),
+    (took(1000), took(5000)),
+    (took(70_000), :failed(:hung)),
+    (took(80_000), took(80_000, 40_000)),
+    (took(2000), took(1500)),
+  ])
+  expect text.contains("""
+         median      mean   slowest  command
+    A  2.000 ms  4.000 ms  9.000 ms  ./old
+    B  1.500 ms  2.500 ms  5.000 ms  ./new --fast
+    """)
+}
+
+test "a command can't put control characters in the report" {
+  expect times_table(Tally.new(50_000), ["a\rb", "c\rd"]).count("\r") == 0
+}
+
+test "names the command that never worked" {
+  crash: Outcome = :failed(:killed(11))
+  expect report_on(List.filled(5, (crash, took(1000)))).starts_with("No answer: A failed every")
+  expect report_on(List.filled(5, (took(1000), crash))).starts_with("No answer: B failed every")
+}
+
+test "a winner that's slower on average isn't passed off as simply faster" {
+  text = report_on(List.filled_by(50, i => (took(2000), took(if i == 0 { 37_000 } else { 1000 }))))
+  expect text.starts_with("B is faster")
+  expect text.ends_with("On average, B takes 100.00% longer than A.\n")
+}
+
 test "a command that's very slow now and then isn't passed off as equal" {
   text = report_on(List.filled_by(50, i => (took(1000), took(if i == 0 { 13_000 } else { 1000 }))))
   expect text.starts_with("A and B are effectively equal")
