@@ -1,5 +1,6 @@
 // Reads the options, runs the race and prints the report.
 import cli
+import exec
 import io
 import sockets
 import system
@@ -13,6 +14,7 @@ import ./waits
 
 // No process is started without the cleanup that `child.run` promises.
 claim never uses programs except [child.run, Reaper.new]
+claim never uses exec.start except [child.run]
 
 type CommandLine = Text where not it.is_blank(), "can't be blank"
 type Span = Duration where it > 0s, "has to be more than 0s"
