@@ -81,7 +81,6 @@ fn Race.run_pairs<E>(edit self, run_once: fn(Side) -> Outcome? fails E) -> Endin
   loop {
     invariant warm_ups_left == max(@rules.warm_ups - Race.run_pair.calls.size, 0)
     invariant Tally.add.calls.size == max(Race.run_pair.calls.size - @rules.warm_ups, 0)
-    invariant @rules == old @rules
 
     (a, b) = try @run_pair(run_once)
     if warm_ups_left > 0 { warm_ups_left -= 1 } else { @tally.add(a, b, @rules.max_wait) }

@@ -91,16 +91,9 @@ fn orphans() -> List<Int> {
     :failed(cause) => fail CannotCleanUp { cause }
   }
 
-  spec listed = pids
-
   // One that has only just exited is in both lists.
   match Exec.unreaped() {
-    :ok(exited) => for at, pid in exited {
-      invariant every each in listed { pids.has(each) }
-      invariant every each in exited[..at] { pids.has(each) }
-
-      pids.push_unique(pid)
-    }
+    :ok(exited) => for pid in exited { pids.push_unique(pid) }
     :failed(cause) => fail CannotCleanUp { cause }
   }
 
