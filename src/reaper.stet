@@ -46,6 +46,7 @@ pub fn Reaper.clean_up(self, leader: exec.Child) -> exec.StopResult {
   claim exec.stop(leader, :kill, _) called
   claim if succeeds { result is not :timed_out }
   claim before Exec.take_adopted(pid) { not @bystanders.has(pid) }
+  claim never uses Exec.signal_adopted
 
   tasks.uncanceled(forever, () => {
     // The leader hasn't been reaped, so its ID can't yet name somebody else's group.
