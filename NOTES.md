@@ -8,6 +8,9 @@
   honest bound on an average exists for times that can have any tail. The report warns when the
   averages tell another story.
 - **Is an exit code other than 0 a crash?** Here it is, since a command that fails early looks fast.
+- **Should every fatal signal clean up?** Here only the five that ask a program to stop do, which
+  are listed below. A stray SIGUSR1 or SIGALRM ends the runner as SIGKILL would, so rule 6 doesn't
+  cover it.
 
 ## Rules that must always hold
 1. A command raced against itself wins no more often than the error rate, however long the race.
@@ -25,6 +28,7 @@
   has worked is tried until the budget ends.
 - A program that can't be started, a kernel without scheduler statistics, or a process that can't be
   killed ends the race at once, with exit code 2 and no report.
+- The budget doesn't cut a cleanup short, so rule 6 comes before rule 7.
 - A run that the budget or a signal cuts short is neither a timing nor a failure.
 - A discard where both commands waited too long is blamed on neither.
 - The printed interval is rounded outward, to a hundredth of a percent. An end that this would take

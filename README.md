@@ -48,23 +48,51 @@ as noise.
 
 **A run has failed** if it's killed, exits with anything but 0, or reaches the timeout. Its pair is
 dropped, and the report says so. After every run, its process group is killed, and so is any process
-that left the group. If the runner itself gets SIGKILL, only the command's first process dies too.
+that left the group. The cleanup may run past the budget, since it gives each process 30 s to die.
+If one doesn't, the race ends with an error, and others may be left too. If the runner itself is
+ended by SIGKILL, or any signal but SIGINT, SIGTERM, SIGHUP, SIGQUIT and SIGXCPU, only the command's
+first process dies with it.
 
 ## What's proved
-- **Looking after every pair doesn't manufacture a winner.** A command only wins if the count of
-  pairs that it took is lopsided. And of all the ways that any number of coin tosses can fall, no
-  more than the error rate's share are ever lopsided. That the shuffle makes each pair of a command
-  against itself a fair toss is only tested.
-- A verdict holds for every value in its interval, and a race's answer is the verdict of its pairs.
-- A run that waited no more than the limit isn't called disturbed, and taking longer with the same
-  wait never makes it so.
-- A pair adds to the times and the estimate exactly when both of its runs finished undisturbed.
-- A command is picked for blame exactly when it alone caused more than half of the counted discards.
-  The counting and the printing are only tested.
-- A run only has a time if the cleanup found that it exited with 0. Once a command has started, the
-  run can't return or fail without calling the cleanup. That the cleanup leaves nothing alive is
-  only tested.
+The proofs take the kernel's answers on trust. They don't show that the program never panics, or
+that a race gets as far as an answer, which is only tested.
 
-The rest is only tested. The tests in src/ check the interval's coverage and the races on simulated
-noise, along with the warm-ups, the budget, stopping at the first answer and the report. The scripts
-in test/ use real processes that crash, hang, leave their group and compete for a processor.
+- **Looking after every pair doesn't manufacture a winner.** Each pair has its own toss to pick who
+  goes first, and swapping two times only changes the sign of their gap. A command only wins if the
+  count of pairs that it took by more than the margin is lopsided. And of all the ways that any
+  number of coin tosses can fall, no more than the error rate's share are ever lopsided. That these
+  add up to a fair toss for each pair of a command against itself is only tested, and relies on the
+  system's random numbers.
+- **A verdict says no more than its interval.** A pair's gap is right to a millionth. A race's
+  answer is the verdict on the interval of its kept pairs, at its margin, and holds for every value
+  in that interval. "Effectively equal" needs a lopsided count at both ends of the margin. The
+  interval's rounded ends cover it, and still bear out the verdict. Turning them into text is only
+  tested.
+- **The race stops at the first pair that gives an answer.** A verdict is only withheld while
+  there's no interval, or it reaches across an end of the margin. That the interval narrows as fast
+  as the method allows is only tested, and so is the budget.
+- **A run isn't set aside for being slow.** One that waited no more than the limit isn't called
+  disturbed, and taking longer with the same wait never makes it so. Measuring the time and the wait
+  is only tested.
+- **Only clean pairs count.** Warm-ups never do. A later pair adds to the times and the estimate
+  exactly when both of its runs finished undisturbed. A run only has a time if it was seen to end,
+  and the cleanup found that it exited with 0. The timeout, and that a run which is cut short is
+  dropped, are only tested.
+- **Blame goes where it's due.** Each discard is counted against the run that was disturbed, or
+  against neither if both were. A command is picked for blame exactly when it alone caused more than
+  half of them. The printing is only tested.
+- **Every run is cleaned up.** Only one function starts processes, each in a new group. Once one has
+  started, that function can't return or fail without calling the cleanup, and it fails if the
+  cleanup does. The cleanup sends SIGKILL to the command, and only returns once the kernel, asked
+  after the last kill, lists no child but those on a list to spare, which it never kills. It's only
+  tested that this list has just the children from before the race, that every descendant is then
+  gone, and that a signal leads to the cleanup.
+
+## What's only tested
+The rest is only tested, including the options and their defaults, which command line is run for A
+and for B, and the report. The tests in src/ check the interval's coverage and the races on
+simulated noise, and run the whole program on a simulated machine. The scripts in test/ use real
+processes that crash, hang, leave their group three generations deep and compete for a processor,
+and send the runner each of the five signals.
+
+The ranges of the options are checked at run time, and so is that the kernel reports its waits.
