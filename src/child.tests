@@ -50,6 +50,21 @@ test "a delay in starting the child counts as waiting, apart from the child's ow
     == :timed(Timing { elapsed: 15_000, waited: expected })
 }
 
+// We wake for the second look at 20 ms, and don't get the processor until the command has ended.
+test "a run that keeps the only processor busy to its end isn't disturbed by our wait for it" {
+  sim.set_max_delay(0ms)  // The times below are exact.
+  Process.processors = 1
+  Fs.write_file(child_file, "23000000 0 2\n")
+  (outcome, _) = tasks.all(
+    () => run_script(Script { steps: [:sleep(23ms)] }) catch _ { none },
+    () => {
+      _ = tasks.sleep(22ms)
+      Fs.write_file(own_file, "5000000 3007000 4\n")
+    },
+  )
+  expect outcome == :timed(Timing { elapsed: 23_000, waited: 0 })
+}
+
 // These add up as a run goes on, so they would get a slow command's runs set aside.
 test "our own waits in the middle of a run don't count" {
   sim.set_max_delay(0ms)  // The times below are exact.
