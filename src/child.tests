@@ -65,6 +65,34 @@ test "a run that keeps the only processor busy to its end isn't disturbed by our
   expect outcome == :timed(Timing { elapsed: 23_000, waited: 0 })
 }
 
+type Millis = Int where 0 <= it <= 30
+
+// The work is done by the first thread, or by subprocesses on every processor.
+test "of our wait at the end of a busy run, only the part after the command ended counts" (
+  work: Millis,
+  behind_command: Millis,
+  late: Millis,
+  is_in_subprocesses: Bool,
+  has_one_processor: Bool,
+) {
+  sim.set_max_delay(0ms)  // The times below are exact.
+  Process.processors = if has_one_processor { 1 } else { 4 }
+  ran = (work + 2) * 1000
+  elapsed = ran + late * 1000
+  own_wait = min(behind_command * 1000, ran) + late * 1000
+  (leader_ran, used) = if is_in_subprocesses { (0, ran * Process.processors) } else { (ran, ran) }
+  Fs.write_file(child_file, "{leader_ran * 1000} 0 2\n")
+  script = Script { steps: [:sleep(elapsed * 1us)], resource_usage: (used - 1000, 1000, none) }
+  (outcome, _) = tasks.all(
+    () => run_script(script) catch _ { none },
+    () => {
+      _ = tasks.sleep(elapsed * 1us - 500us)
+      Fs.write_file(own_file, "5000000 {(7 + own_wait) * 1000} 4\n")
+    },
+  )
+  expect outcome == :timed(Timing { elapsed, waited: late * 1000 })
+}
+
 // These add up as a run goes on, so they would get a slow command's runs set aside.
 test "our own waits in the middle of a run don't count" {
   sim.set_max_delay(0ms)  // The times below are exact.
