@@ -92,7 +92,18 @@ fn time(
 
   // Our own waits hold up the stopwatch, unless it was the new child that had our processor.
   wait_to_start = max(wait_after_start - wait_before_start - usage.ran, 0)
-  Timing { elapsed, waited: wait_to_start + watch.total_at_end(usage) + wait_to_notice }
+
+  // Nor can they have added more to the time than the command's own work leaves room for.
+  own_delay = min(wait_to_start + wait_to_notice, max(elapsed - least_life(process, usage), 0))
+  Timing { elapsed, waited: watch.total_at_end(usage) + own_delay }
+}
+
+// The least time, in microseconds, that a command which has ended can have taken. `usage` is its
+// first thread's.
+fn least_life(process: exec.Child, usage: waits.Usage) -> Int {
+  :ok(in_user, in_kernel, _) = Exec.resource_usage(process)
+    else panic("a process that has ended, and isn't reaped, has its usage")
+  max(usage.ran + usage.waited, (in_user + in_kernel) / Process.cpu_count())
 }
 
 fn ends_within(process: exec.Child, limit: Duration) -> Bool {

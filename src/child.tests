@@ -30,13 +30,13 @@ test "a run has its time, and its wait from /proc" {
 test "a delay in noticing that the child has ended counts as waiting" {
   sim.set_max_delay(0ms)  // The times below are exact.
   (outcome, _) = tasks.all(
-    () => run_script(Script { steps: [:sleep(5ms)] }) catch _ { none },
+    () => run_script(Script { steps: [:sleep(6ms)] }) catch _ { none },
     () => {
       _ = tasks.sleep(2ms)
       Fs.write_file(own_file, "5000000 907000 4\n")
     },
   )
-  expect outcome == :timed(Timing { elapsed: 5000, waited: 1200 })
+  expect outcome == :timed(Timing { elapsed: 6000, waited: 1200 })
 }
 
 test "a delay in starting the child counts as waiting, apart from the child's own time to run" {
