@@ -144,6 +144,22 @@ test "a signal kills the run in progress, gives the report so far, and then ends
   })
 }
 
+test "time that the runner spends suspended isn't counted as a command's" {
+  with_tool(() => {
+    runner = start_command("-m 2% -w 0 -t 1s slow quick")
+    _ = tasks.sleep(80ms)  // This is early in the fourth pair.
+    runner.signal(:stop)
+    _ = tasks.sleep(3s)
+    runner.signal(:cont)
+
+    expect runner.wait_for_exit(1s) == 0
+    expect runner.stdout().contains("""
+      A  15.000 ms  15.000 ms  15.000 ms  slow
+      B  10.000 ms  10.000 ms  10.000 ms  quick
+      """)
+  })
+}
+
 // Ctrl-C also ends the reader in `fair-race … | tee log`.
 test "a signal still ends the program if nobody is left to read the report" {
   with_tool(() => {
