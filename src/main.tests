@@ -3,7 +3,7 @@ import exec { Script }
 import sim
 import tasks
 import unix
-import server/scenarios { CommandResult, run_command, start_command, write_file }
+import server/scenarios { CommandResult, HostProcess, run_command, start_command, write_file }
 
 with scenarios
 
@@ -25,7 +25,7 @@ fn with_tool(scene: fn()) {
 // Each run will have waited for this many microseconds. The fake numbers its children from
 // 4,000,000.
 fn set_every_wait(waited: Int) {
-  for pid in 4_000_000..4_000_040 { write_file("/proc/{pid}/schedstat", "1 {waited * 1000} 1\n") }
+  for pid in 4_000_000..4_000_100 { write_file("/proc/{pid}/schedstat", "1 {waited * 1000} 1\n") }
 }
 
 test "names the faster command" {
@@ -157,6 +157,32 @@ test "time that the runner spends suspended isn't counted as a command's" {
       A  15.000 ms  15.000 ms  15.000 ms  slow
       B  10.000 ms  10.000 ms  10.000 ms  quick
       """)
+  })
+}
+
+type Millis = Int where 1 <= it <= 60
+
+// Stops the runner for a while, a few times. Each pause has the time before it, and its length.
+fn suspend(runner: HostProcess, pauses: [(Millis, Millis)]) {
+  for (gap, length) in pauses.first_items(4) {
+    _ = tasks.sleep(gap * 1ms)
+    runner.signal(:stop)
+    _ = tasks.sleep(length * 1ms)
+    runner.signal(:cont)
+  }
+}
+
+// "slow" is hung at the shorter timeout.
+test "suspending the runner, at any moments, changes nothing in the report" (
+  pauses: List<(Millis, Millis)>,
+) {
+  arguments = each("slow quick", "-t 12ms slow quick")
+  with_tool(() => {
+    expected = run_command("-m 2% -w 0 -b 700ms {arguments}")
+    runner = start_command("-m 2% -w 0 -b 700ms {arguments}")
+    suspend(runner, pauses)
+    expect runner.wait_for_exit(1s) == expected.exit_code
+    expect runner.stdout() == expected.stdout
   })
 }
 
