@@ -18,7 +18,8 @@
 3. A run is never set aside just for being slow, and a pair is kept or set aside as a whole, in the
    same way whichever command was disturbed.
 4. If one command causes most of the discards, the report says so.
-5. A run that crashed, hung or was cut short never counts as a timing, and nor does a warm-up.
+5. A run that crashed, hung or was cut short never counts as a timing, and nor does a warm-up, or a
+   run during which the runner was suspended.
 6. Nothing that a run started is still alive when the next run starts, or when the race ends.
 7. The race stops at the first pair that gives an answer, and never runs on past its budget.
 

@@ -26,7 +26,8 @@ B  11.481 ms  11.472 ms  11.663 ms  sleep 0.01
 | `--max-wait` | 5% | How much of a run may be spent waiting for a processor. 100% keeps every run |
 
 It exits with 0 for an answer, 1 if the budget ran out first, and 2 for an error. Ctrl-C stops the
-run in progress and prints the report so far.
+run in progress and prints the report so far. Ctrl-Z suspends the runner, but not the command or the
+budget. That run is repeated afterward, unless it crashed.
 
 Each command is one argument. Plain words are run directly. If either command has shell syntax, such
 as quotes or a pipe, both are run by /bin/sh, and both times include its start. Their input and

@@ -6,6 +6,7 @@ import sockets
 import system
 import ./child
 import ./commands
+import ./pauses
 import ./percent { Percent, million }
 import ./race { Ending, Race, Rules }
 import ./reaper { Reaper }
@@ -76,7 +77,9 @@ fn run(options: Options) -> u8 {
 
   // The children have groups of their own, so a terminal's signals reach only this process.
   (ending, received) = sockets.until_signal([:int, :term, :hup, :quit, :xcpu], grace, () => {
-    result.run(side => child.run(programs[Int(side)], timeout, cleaner))
+    sockets.receive_signals([:cont], resumes => result.run(side => {
+      pauses.run_unpaused(resumes, () => child.run(programs[Int(side)], timeout, cleaner))
+    }))
   })
 
   // This takes effect when main returns. It comes first since the report may have no reader left.

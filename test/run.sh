@@ -81,6 +81,17 @@ expect_all_gone
 sh -c 'sleep 60 & echo $! > bystander; exec "$PROGRAM" -m 1000% --max-wait 100% true true' > out
 kill "$(cat bystander)" || stop "a process that no run started was killed"
 
+# The first run suspends the runner, and leaves a process that resumes it once the timeout is past.
+cat > suspend.sh <<'END'
+[ ! -e suspended ] || exit 0
+: > suspended
+kill -STOP "$PPID"
+(sleep 2; kill -CONT "$PPID") &
+END
+race 0 --margin 1000% --max-wait 100% --warm-ups 0 --timeout 1.5s 'sh suspend.sh' 'sh suspend.sh'
+! grep -q '[0-9] s ' out || stop "the pause was counted as a command's time"
+expect_text '0 dropped'
+
 # A signal stops the run in progress, and still gives the report so far. A shell has its background
 # jobs ignore SIGINT and SIGQUIT, which env undoes.
 ulimit -c 0

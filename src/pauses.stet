@@ -1,0 +1,21 @@
+// Keeps the time that the runner spends suspended, as by Ctrl-Z, out of the race. The command runs
+// on meanwhile, but nobody is there to stop the clock or to enforce the timeout. /proc doesn't show
+// that as a wait, so the only sign of it is the SIGCONT that ends it.
+import sockets { SignalQueue }
+import tasks
+import ./runs { Outcome }
+
+// Calls `run_once` until it gets through without a pause. `resumes` has to receive SIGCONT.
+pub fn run_unpaused<E>(resumes: SignalQueue, run_once: fn() -> Outcome? fails E) -> Outcome? {
+  loop {
+    outcome = try run_once()
+
+    // A crash owes nothing to the clock, so it always stands.
+    if not was_resumed(resumes) or outcome is :failed(:exited(_) | :killed(_)) { return outcome }
+  }
+}
+
+// Takes a SIGCONT from the queue, even if the budget has run out.
+fn was_resumed(resumes: SignalQueue) -> Bool {
+  tasks.uncanceled(forever, () => resumes.next(wait: 0s)) is not none
+}
