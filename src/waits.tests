@@ -71,3 +71,11 @@ test "a command with one thread has exactly that thread's wait" (steps: List<u16
 
   expect watch.total_at_end(Usage { ran: 1, waited: waited + last }) == waited + last
 }
+
+test "a look doesn't go on through the other processes once the command has ended" {
+  set_thread(10, 10, 0, children: "20 21 22 ")
+  for pid in 20..=22 { set_thread(pid, pid, 0) }
+  var watch = Watch.new(10)
+  watch.look(() => Fs.read.calls.size > 0)
+  expect Fs.list.calls.size == 1
+}
