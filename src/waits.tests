@@ -79,3 +79,19 @@ test "a look doesn't go on through the other processes once the command has ende
   watch.look(() => Fs.read.calls.size > 0)
   expect Fs.list.calls.size == 1
 }
+
+// Process 10 is the leader, and each later one is the child of one before it.
+test "a look opens at most one more file after the end, whatever the tree and the moment" (
+  parents: List<u8>,
+  reads_before_end: u8,
+) {
+  var children: List<Text> = List.filled(parents.size + 1, "")
+  for at, parent in parents { children[Int(parent) % (at + 1)].add("{11 + at} ") }
+  for at, list in children { set_thread(10 + at, 10 + at, 0, children: list) }
+
+  // A thread's two files are read together.
+  end = Int(reads_before_end) % (3 * children.size)
+  var watch = Watch.new(10)
+  watch.look(() => Fs.list.calls.size + Fs.read.calls.size >= end)
+  expect Fs.list.calls.size + Fs.read.calls.size <= end + 1
+}
