@@ -55,7 +55,7 @@ pub fn Watch.new(leader: Int) -> Watch { Watch { leader } }
 // their new waits. A look ends early once `has_ended`, so as not to hold up the stopwatch.
 pub fn Watch.look(edit self, has_ended: fn() -> Bool) {
   var processes: List<Int> = [@leader], longest = 0
-  while processes.pop() is some(pid) {
+  while processes.pop() is some(pid) and not has_ended() {
     for thread in threads_of(pid) {
       if has_ended() { break }
       (usage, children) = read_thread(pid, thread) else continue
