@@ -24,3 +24,8 @@ expect_text 'B caused most of the discards'
 
 race 'sh crowd.sh' 'sleep 0.2'
 expect_text 'A caused most of the discards'
+
+# The same crowd, whose parent exits at once.
+echo '(sh -c "$(head -n 1 crowd.sh)" &); sleep 0.2' > orphans.sh
+race 'sleep 0.2' 'sh orphans.sh'
+expect_text 'B caused most of the discards'
