@@ -123,6 +123,40 @@ test "the wait of a subprocess counts, even if it's gone before the run ends" {
   expect outcome == :timed(Timing { elapsed: 55_000, waited: 8200 })
 }
 
+type Ancestor = leader | orphan | exited_orphan | bystander
+type Depth = Int where 0 <= it <= 4
+
+test "the wait of any process that a run started counts, and no other's does" (
+  ancestor: Ancestor,
+  depth: Depth,
+  waited: u16,
+) {
+  sim.set_max_delay(0ms)  // The times below are exact.
+  Exec.register("job", Script { steps: [:sleep(15ms)] })
+  Fs.write_file(child_file, "1 0 1\n")
+  Exec.orphans.push(Orphan { pid: 66, is_running: true })
+  cleaner = Reaper.new()
+  Exec.orphans.push(Orphan { pid: 77, is_running: true })
+  Exec.orphans.push(Orphan { pid: 88 })
+
+  var pid = match ancestor {
+    :leader => 4_000_000
+    :orphan => 77
+    :exited_orphan => 88
+    :bystander => 66
+  }
+
+  for next in 100..100 + depth {
+    Fs.write_file("/proc/{pid}/task/{pid}/schedstat", "1 0 1\n")
+    Fs.write_file("/proc/{pid}/task/{pid}/children", "{next} ")
+    pid = next
+  }
+
+  Fs.write_file("/proc/{pid}/task/{pid}/schedstat", "1 {Int(waited) * 1000} 1\n")
+  expect run(["job"], 1s, cleaner)
+    == :timed(Timing { elapsed: 15_000, waited: if ancestor is :bystander { 0 } else { waited } })
+}
+
 test "a run that ends before the timeout has its exact time, wherever the looks fall" {
   sim.set_max_delay(0ms)  // The times below are exact.
   length = each(1, 9, 10, 11, 25, 990, 999)
