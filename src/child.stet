@@ -46,7 +46,7 @@ pub fn run(words: Words, timeout: Duration, cleaner: Reaper) -> Outcome? {
     :failed(cause) => fail CannotStart { program: words[0], cause }
   }
 
-  timing = time(process, started_at, wait_before_start, timeout) catch e {
+  timing = time(process, started_at, wait_before_start, timeout, cleaner) catch e {
     _ = cleaner.clean_up(process)
     if tasks.is_canceled() { return none }
     fail e
@@ -63,6 +63,7 @@ fn time(
   started_at: Int,
   wait_before_start: Size,
   timeout: Duration,
+  cleaner: Reaper,
 ) -> Timing? {
   claim if succeeds {
     last ends_within returned has_ended and (result is not none) == has_ended
@@ -82,7 +83,7 @@ fn time(
     if time_left <= pause or tasks.is_canceled() { return none }
 
     wait_at_last_look = waits.own_wait()
-    pause = look(edit watch, process)
+    pause = look(edit watch, process, cleaner)
   }
 
   // The clock counts whole microseconds, and no run takes none.
@@ -114,9 +115,9 @@ fn ends_within(process: exec.Child, limit: Duration) -> Bool {
 const min_pause = 10ms
 
 // Returns how long to pause before the next look, so that looking takes at most 1% of a processor.
-fn look(edit watch: waits.Watch, process: exec.Child) -> Duration {
+fn look(edit watch: waits.Watch, process: exec.Child, cleaner: Reaper) -> Duration {
   nanos_before = Process.read_clock(:thread)
-  watch.look(() => Exec.has_ended(process))
+  watch.look(cleaner.leftovers(), () => Exec.has_ended(process))
   cost = (Process.read_clock(:thread) - nanos_before) / 1000 * 1us
   max(cost * 100, min_pause)
 }

@@ -23,6 +23,9 @@ pub fn Reaper.new() -> Reaper {
   Reaper { bystanders: orphans() }
 }
 
+// The processes of the current run, alive or not, whose parents have died.
+pub fn Reaper.leftovers(self) -> List<Int> { orphans().filter(pid => not @bystanders.has(pid)) }
+
 // Kills the leader's group and whatever escaped from it, and waits until they're all gone. Returns
 // how the leader itself ended.
 pub fn Reaper.clean_up(self, leader: exec.Child) -> exec.StopResult {
@@ -54,7 +57,7 @@ pub fn Reaper.clean_up(self, leader: exec.Child) -> exec.StopResult {
 
     // Each process that dies hands its children to us, for the next round.
     loop {
-      leftovers = orphans().filter(pid => not @bystanders.has(pid))
+      leftovers = @leftovers()
       if leftovers.is_empty() { return end }
       for pid in leftovers {
         match Exec.take_adopted(pid) {

@@ -53,8 +53,9 @@ pub fn Watch.new(leader: Int) -> Watch { Watch { leader } }
 
 // Threads that wait at the same time delay the command only once, so each look adds the longest of
 // their new waits. A look ends early once `has_ended`, so as not to hold up the stopwatch.
-pub fn Watch.look(edit self, has_ended: fn() -> Bool) {
-  var processes: List<Int> = [@leader], longest = 0
+// `orphans` are the command's processes that can no longer be reached from its leader.
+pub fn Watch.look(edit self, orphans: [Int], has_ended: fn() -> Bool) {
+  var processes: List<Int> = orphans + [@leader], longest = 0
   while processes.pop() is some(pid) and not has_ended() {
     for thread in threads_of(pid) {
       if has_ended() { break }

@@ -24,14 +24,14 @@ test "waits at the same time count once, and waits one after another add up" {
   set_thread(10, 10, 5)
   set_thread(10, 11, 300, children: "20 ")
   set_thread(20, 20, 400)
-  watch.look(() => false)
+  watch.look([], () => false)
   expect watch.total == 400
 
   // Process 20 has gone, and so has 21 by the time that it's read.
   set_thread(10, 11, 350, children: "21 30 ")
   set_thread(30, 30, 1000)
-  watch.look(() => false)
-  watch.look(() => false)
+  watch.look([], () => false)
+  watch.look([], () => false)
   expect watch.total == 1400
   expect watch.total_at_end(Usage { ran: 1, waited: 12 }) == 1407
 }
@@ -40,7 +40,7 @@ test "a thread that exits during a look doesn't hide the others" {
   var watch = Watch.new(10)
   set_thread(10, 12, 700)
   for gone in [11, 13] { Fs.write_file("/proc/10/task/{gone}/children", "") }
-  watch.look(() => false)
+  watch.look([], () => false)
   expect watch.total == 700
 }
 
@@ -48,7 +48,7 @@ test "a new thread that has an old one's ID starts from nothing" {
   var watch = Watch.new(10)
   for waited in [500, 30] {
     set_thread(10, 11, waited)
-    watch.look(() => false)
+    watch.look([], () => false)
   }
 
   expect watch.total == 530
@@ -57,7 +57,7 @@ test "a new thread that has an old one's ID starts from nothing" {
 test "a look stops when the command ends, and loses none of the leader's wait" {
   var watch = Watch.new(10)
   set_thread(10, 10, 500)
-  watch.look(() => true)
+  watch.look([], () => true)
   expect watch.total == 0 and watch.total_at_end(Usage { ran: 1, waited: 500 }) == 500
 }
 
@@ -66,7 +66,7 @@ test "a command with one thread has exactly that thread's wait" (steps: List<u16
   for step in steps {
     waited += step
     set_thread(10, 10, waited)
-    watch.look(() => false)
+    watch.look([], () => false)
   }
 
   expect watch.total_at_end(Usage { ran: 1, waited: waited + last }) == waited + last
@@ -76,7 +76,7 @@ test "a look doesn't go on through the other processes once the command has ende
   set_thread(10, 10, 0, children: "20 21 22 ")
   for pid in 20..=22 { set_thread(pid, pid, 0) }
   var watch = Watch.new(10)
-  watch.look(() => Fs.read.calls.size > 0)
+  watch.look([], () => Fs.read.calls.size > 0)
   expect Fs.list.calls.size == 1
 }
 
@@ -92,6 +92,6 @@ test "a look opens at most one more file after the end, whatever the tree and th
   // A thread's two files are read together.
   end = Int(reads_before_end) % (3 * children.size)
   var watch = Watch.new(10)
-  watch.look(() => Fs.list.calls.size + Fs.read.calls.size >= end)
+  watch.look([], () => Fs.list.calls.size + Fs.read.calls.size >= end)
   expect Fs.list.calls.size + Fs.read.calls.size <= end + 1
 }
