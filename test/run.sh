@@ -77,6 +77,22 @@ expect_text 'the time budget ran out'
 [ ! -e survivors ] || stop "a process outlived its run"
 expect_all_gone
 
+# A command starts a daemon, stops it, and waits until it's gone. The daemon is in the group of a
+# starter that exits first, and has to outlive it.
+cat > daemon.sh <<'END'
+set -e
+wait_until_gone() { while [ -e "/proc/$1" ]; do sleep 0.01; done; }
+starter=$(setsid sh -c 'sleep 60 > /dev/null & echo $! > daemon; echo $$; sleep 0.02' &)
+wait_until_gone "$starter"
+sleep 0.02
+daemon=$(cat daemon)
+grep -q '^State:.[^Z]' "/proc/$daemon/status"
+kill "$daemon"
+wait_until_gone "$daemon"
+END
+race 0 --margin 1000% --max-wait 100% --warm-ups 0 --timeout 3s 'sh daemon.sh' 'sh daemon.sh'
+expect_text '0 dropped'
+
 # A shell that replaces itself with the program hands over its children, which aren't ours to kill.
 sh -c 'sleep 60 & echo $! > bystander; exec "$PROGRAM" -m 1000% --max-wait 100% true true' > out
 kill "$(cat bystander)" || stop "a process that no run started was killed"
