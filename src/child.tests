@@ -227,6 +227,27 @@ test "what a run leaves behind is killed and reaped, but an earlier child isn't"
   expect Exec.orphans == [Orphan { pid: 66, is_running: true }]
 }
 
+// Each item says whether a process is still running.
+test "during a run, its orphans are reaped once they exit, and no other process is touched" (
+  bystanders: List<Bool>,
+  leftovers: List<Bool>,
+) {
+  sim.set_max_delay(0ms)  // The first look has to come on time.
+  Exec.register("job", Script { steps: [:sleep(100ms)] })
+  for at, is_running in bystanders { Exec.orphans.push(Orphan { pid: 2 * at + 2, is_running }) }
+  cleaner = Reaper.new()
+  for at, is_running in leftovers { Exec.orphans.push(Orphan { pid: 2 * at + 3, is_running }) }
+  expected = Exec.orphans.filter(it => it.pid % 2 == 0 or it.is_running)
+
+  _ = tasks.all(
+    () => run(["job"], 1s, cleaner) catch _ { none },
+    () => {
+      _ = tasks.sleep(15ms)
+      expect Exec.orphans == expected and Exec.signals.is_empty()
+    },
+  )
+}
+
 test "a file that isn't a program is an error, and not a crash" {
   expect run_script(Script { runnable: false }) fails CannotStart { program: "job", cause: none }
 }
