@@ -114,10 +114,13 @@ fn ends_within(process: exec.Child, limit: Duration) -> Bool {
 
 const min_pause = 10ms
 
+// Collects the run's waits so far, and then reaps its orphans, whose waits go with them.
 // Returns how long to pause before the next look, so that looking takes at most 1% of a processor.
 fn look(edit watch: waits.Watch, process: exec.Child, cleaner: Reaper) -> Duration {
   nanos_before = Process.read_clock(:thread)
-  watch.look(cleaner.leftovers(), () => Exec.has_ended(process))
+  orphans = cleaner.leftovers()
+  watch.look(orphans, () => Exec.has_ended(process))
+  if not orphans.is_empty() { cleaner.reap_exited(() => Exec.has_ended(process)) }
   cost = (Process.read_clock(:thread) - nanos_before) / 1000 * 1us
   max(cost * 100, min_pause)
 }

@@ -26,6 +26,20 @@ pub fn Reaper.new() -> Reaper {
 // The processes of the current run, alive or not, whose parents have died.
 pub fn Reaper.leftovers(self) -> List<Int> { orphans().filter(pid => not @bystanders.has(pid)) }
 
+// Reaps the leftovers that have exited, as init would if they weren't ours, since a command may be
+// waiting for one to go. It stops early once `has_ended`, so as not to hold up the stopwatch.
+pub fn Reaper.reap_exited(self, has_ended: fn() -> Bool) {
+  claim before Exec.take_adopted(pid) { not @bystanders.has(pid) }
+
+  // The rest of such a process's group may still be at work.
+  claim never uses Exec.signal
+
+  for pid in exited_orphans() {
+    if has_ended() { return }
+    if not @bystanders.has(pid) { _ = exec.wait_for_end(take_orphan(pid)) }
+  }
+}
+
 // Kills the leader's group and whatever escaped from it, and waits until they're all gone. Returns
 // how the leader itself ended.
 pub fn Reaper.clean_up(self, leader: exec.Child) -> exec.StopResult {
@@ -59,12 +73,7 @@ pub fn Reaper.clean_up(self, leader: exec.Child) -> exec.StopResult {
     loop {
       leftovers = @leftovers()
       if leftovers.is_empty() { return end }
-      for pid in leftovers {
-        match Exec.take_adopted(pid) {
-          :ok(leftover) => _ = kill(leftover)
-          :failed(cause) => fail CannotCleanUp { cause }
-        }
-      }
+      for pid in leftovers { _ = kill(take_orphan(pid)) }
     }
   })
 }
@@ -96,10 +105,20 @@ fn orphans() -> List<Int> {
   }
 
   // One that has only just exited is in both lists.
+  for pid in exited_orphans() { pids.push_unique(pid) }
+  pids
+}
+
+fn exited_orphans() -> List<Int> {
   match Exec.unreaped() {
-    :ok(exited) => for pid in exited { pids.push_unique(pid) }
+    :ok(exited) => exited
     :failed(cause) => fail CannotCleanUp { cause }
   }
+}
 
-  pids
+fn take_orphan(pid: Int) -> exec.Child {
+  match Exec.take_adopted(pid) {
+    :ok(orphan) => orphan
+    :failed(cause) => fail CannotCleanUp { cause }
+  }
 }
