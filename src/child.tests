@@ -70,6 +70,7 @@ type Millis = Int where 0 <= it <= 30
 // The work is done by the first thread, or by subprocesses on every processor.
 test "of our wait at the end of a busy run, only the part after the command ended counts" (
   work: Millis,
+  leader_wait: Millis,
   behind_command: Millis,
   late: Millis,
   is_in_subprocesses: Bool,
@@ -78,10 +79,11 @@ test "of our wait at the end of a busy run, only the part after the command ende
   sim.set_max_delay(0ms)  // The times below are exact.
   Process.processors = if has_one_processor { 1 } else { 4 }
   ran = (work + 2) * 1000
-  elapsed = ran + late * 1000
+  queued = if is_in_subprocesses { 0 } else { leader_wait * 1000 }
+  elapsed = ran + queued + late * 1000
   own_wait = min(behind_command * 1000, ran) + late * 1000
   (leader_ran, used) = if is_in_subprocesses { (0, ran * Process.processors) } else { (ran, ran) }
-  Fs.write_file(child_file, "{leader_ran * 1000} 0 2\n")
+  Fs.write_file(child_file, "{leader_ran * 1000} {queued * 1000} 2\n")
   script = Script { steps: [:sleep(elapsed * 1us)], resource_usage: (used - 1000, 1000, none) }
   (outcome, _) = tasks.all(
     () => run_script(script) catch _ { none },
@@ -90,7 +92,7 @@ test "of our wait at the end of a busy run, only the part after the command ende
       Fs.write_file(own_file, "5000000 {(7 + own_wait) * 1000} 4\n")
     },
   )
-  expect outcome == :timed(Timing { elapsed, waited: late * 1000 })
+  expect outcome == :timed(Timing { elapsed, waited: queued + late * 1000 })
 }
 
 // These add up as a run goes on, so they would get a slow command's runs set aside.
@@ -164,6 +166,16 @@ test "a run that ends before the timeout has its exact time, wherever the looks 
     == :timed(Timing { elapsed: length * 1000, waited: 300 })
 }
 
+test "looking takes at most 1% of a processor" {
+  sim.set_max_delay(0ms)  // The times below are exact.
+
+  // The first look is at 10 ms and costs 1 ms, so the second is at 110 ms.
+  (length, looks) = each((109ms, 1), (111ms, 2))
+  for nanos in [0, 1_000_000] { Process.read_clock.answer_next(nanos) }
+  _ = run_script(Script { steps: [:sleep(length)] })
+  expect Fs.list.calls.size == looks
+}
+
 test "a run whose wait can't be read is an error, and is still cleaned up" {
   Exec.register("job", Script {})
   cleaner = Reaper.new()
@@ -214,6 +226,14 @@ test "time that runs out just before the start isn't an error" {
   cleaner = Reaper.new()
   expect tasks.limit_waits(0s, () => run(["job"], 1s, cleaner)) is none
   expect Exec.calls.is_empty()
+}
+
+test "time that runs out during the start isn't an error" {
+  Exec.register("job", Script {})
+  cleaner = Reaper.new()
+  Fs.read.answer_next(:ok(copy "1 7000 3\n".bytes))  // The read before the start is still in time.
+  expect tasks.limit_waits(0s, () => run(["job"], 1s, cleaner)) is none
+  expect Exec.spawn.calls.size == 1
 }
 
 test "what a run leaves behind is killed and reaped, but an earlier child isn't" {

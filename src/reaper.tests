@@ -67,3 +67,10 @@ test "a process that won't die is an error" {
   expect cleaner.clean_up(start_leader()) fails CannotCleanUp { cause: :busy }
   expect 30s <= Clock.monotonic() - began < 32s
 }
+
+test "reaping stops when the command ends" {
+  cleaner = Reaper.new()
+  for pid in 77..80 { Exec.orphans.push(Orphan { pid }) }
+  cleaner.reap_exited(() => Exec.orphans.size < 3)
+  expect Exec.orphans.size == 2
+}
