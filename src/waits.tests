@@ -80,9 +80,11 @@ test "a look doesn't go on through the other processes once the command has ende
   expect Fs.list.calls.size == 1
 }
 
+type Parents = List<u8> where it.size <= 100  // The fake disk is slow with thousands of folders.
+
 // Process 10 is the leader, and each later one is the child of one before it.
 test "a look opens at most one more file after the end, whatever the tree and the moment" (
-  parents: List<u8>,
+  parents: Parents,
   reads_before_end: u8,
 ) {
   var children: List<Text> = List.filled(parents.size + 1, "")
