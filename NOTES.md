@@ -1,6 +1,13 @@
 # Notes
 
 ## Open questions
+- **Should a crash inside a shell line count as a crash?** Here only the shell's exit code does, so
+  `./new | cat` wins if ./new dies at once. The alternative is to need bash, for its `pipefail`,
+  which would also call `yes | head` a failure.
+- **Is sampling enough for the waits of subprocesses?** The kernel forgets a wait when its process
+  is reaped, so one that lives for under 10 ms is often never seen. On a busy processor such runs
+  are kept, and can decide a race between two different commands. An exact count needs ptrace, or a
+  cgroup for each run, which would slow the command or need privileges.
 - **Is a real difference that's below the margin a win?** Here it isn't. A command wins only when
   the other takes longer by more than the margin, so a difference that's very near the margin ends
   undecided.
@@ -9,8 +16,9 @@
   averages tell another story.
 - **Is an exit code other than 0 a crash?** Here it is, since a command that fails early looks fast.
 - **Should every fatal signal clean up?** Here only the five that ask a program to stop do, which
-  are listed below. A stray SIGUSR1 or SIGALRM ends the runner as SIGKILL would, so rule 6 doesn't
-  cover it.
+  are listed below. A stray SIGUSR1 or SIGALRM ends the runner as SIGKILL would, and so does a
+  second Ctrl-C, so rule 6 doesn't cover them. Catching the others would also catch any that the
+  runner's parent had set to be ignored.
 
 ## Rules that must always hold
 1. A command raced against itself wins no more often than the error rate, however long the race.
@@ -31,6 +39,10 @@
   killed ends the race at once, with exit code 2 and no report.
 - The budget doesn't cut a cleanup short, so rule 6 comes before rule 7.
 - A run that the budget or a signal cuts short is neither a timing nor a failure.
+- A run that has already ended when the runner checks the timeout isn't called hung, even if it took
+  a little longer.
+- A run's orphans are reaped at the next sample of its waits, so a command that waits for one to go
+  is held up until then.
 - A discard where both commands waited too long is blamed on neither.
 - The printed interval is rounded outward, to a hundredth of a percent. An end that this would take
   to the other side of the margin is printed with four decimal places.

@@ -31,7 +31,11 @@ budget. That run is repeated afterward, unless it crashed.
 
 Each command is one argument. Plain words are run directly. If either command has shell syntax, such
 as quotes or a pipe, both are run by /bin/sh, and both times include its start. Their input and
-output are /dev/null.
+output are /dev/null. Two things to know about a shell line:
+- **Only the shell's exit code is seen.** In `./new | wc -l` or `./new; true`, a crash of ./new goes
+  unnoticed, and is timed as a quick run. Use `&&`, and `bash -o pipefail -c '…'` for a pipeline.
+- **The real work is in a subprocess,** whose wait is only sampled. For one program, write
+  `exec ./new > out`, and its wait is exact.
 
 ## How it decides
 **The estimate** is the median, over the pairs, of how much longer one command took than the other.
@@ -42,17 +46,19 @@ at least 8 pairs. src/boundary.stet has the method.
 
 **A run is disturbed** if it waited for a processor for more than `--max-wait` of its time, and for
 more than 0.2 ms. Its pair is then set aside. The wait comes from /proc/PID/schedstat, and includes
-any time that the runner itself waited to start or stop the clock. The first thread's wait is exact.
-Other threads and subprocesses are sampled, at most every 10 ms, so their last or briefest waits can
-be missed. Nothing here sees a hypervisor's pauses, or contention for caches or disks, which count
-as noise.
+the runner's own waits to start or stop the clock, as far as the command's work leaves room for
+them. The first thread's wait is exact. Other threads and subprocesses, orphans included, are
+sampled, at most every 10 ms and less often if there are many. Their waits after the last sample are
+missed, and so is the whole wait of one that lives and dies between two samples. Nothing here sees a
+hypervisor's pauses, or contention for caches or disks, which count as noise.
 
 **A run has failed** if it's killed, exits with anything but 0, or reaches the timeout. Its pair is
 dropped, and the report says so. After every run, its process group is killed, and so is any process
 that left the group. The cleanup may run past the budget, since it gives each process 30 s to die.
 If one doesn't, the race ends with an error, and others may be left too. If the runner itself is
 ended by SIGKILL, or any signal but SIGINT, SIGTERM, SIGHUP, SIGQUIT and SIGXCPU, only the command's
-first process dies with it.
+first process dies with it. After one of those five, the cleanup is cut short by a second Ctrl-C, or
+after a minute.
 
 ## What's proved
 The proofs take the kernel's answers on trust. They don't show that the program never panics, or
@@ -77,8 +83,8 @@ that a race gets as far as an answer, which is only tested.
   is only tested.
 - **Only clean pairs count.** Warm-ups never do. A later pair adds to the times and the estimate
   exactly when both of its runs finished undisturbed. A run only has a time if it was seen to end,
-  and the cleanup found that it exited with 0. The timeout, and that a run which is cut short is
-  dropped, are only tested.
+  and the cleanup found that it exited with 0. The timeout, that a run which is cut short is
+  dropped, and that one which Ctrl-Z interrupts is repeated, are only tested.
 - **Blame goes where it's due.** Each discard is counted against the run that was disturbed, or
   against neither if both were. A command is picked for blame exactly when it alone caused more than
   half of them. The printing is only tested.
@@ -94,6 +100,6 @@ The rest is only tested, including the options and their defaults, which command
 and for B, and the report. The tests in src/ check the interval's coverage and the races on
 simulated noise, and run the whole program on a simulated machine. The scripts in test/ use real
 processes that crash, hang, leave their group three generations deep and compete for a processor,
-and send the runner each of the five signals.
+and they suspend the runner and send it each of the five signals.
 
 The ranges of the options are checked at run time, and so is that the kernel reports its waits.
