@@ -52,3 +52,26 @@ expect_failure B 5 1
 # The machine may be busy, so this keeps every pair that works.
 race 0 -m 1000% --max-wait 100% 'seq 100000 | wc -l' 'seq 100000 | wc -l'
 expect_text ' 0 dropped for a failed run'
+
+# Every way that three stages can each work, fail or crash, wherever the pipeline is in its line, and
+# on either side. The line has the code of the last stage to fail, and is timed only if none did.
+for first in 0 3 139; do for second in 0 4 139; do for third in 0 5 139; do
+  pipeline= last_failure=0
+  for ending in $first $second $third; do
+    if [ $ending = 139 ]; then stage='sh crash.sh'; else stage="sh ends.sh $ending"; fi
+    pipeline=${pipeline:+$pipeline|}$stage
+    [ $ending = 0 ] || last_failure=$ending
+  done
+
+  for line in "$pipeline" "true; ($pipeline) && true" "x=\$($pipeline)" "f() { $pipeline; }; f"; do
+    if [ $last_failure = 0 ]; then
+      race 0 -m 1000% --max-wait 100% -w 0 "$line" "$line"
+      expect_text ' 0 dropped for a failed run'
+    else
+      race 2 -m 5% -w 0 "$line" true
+      expect_failure A 5 $last_failure
+      race 2 -m 5% -w 0 true "$line"
+      expect_failure B 5 $last_failure
+    fi
+  done
+done; done; done
