@@ -1,20 +1,10 @@
 # Notes
 
 ## Open questions
-- **Should a crash inside a shell line count as a crash?** Here only the shell's exit code does, so
-  `./new | cat` wins if ./new dies at once. The alternative is to need bash, for its `pipefail`,
-  which would also call `yes | head` a failure.
 - **Is sampling enough for the waits of subprocesses?** The kernel forgets a wait when its process
   is reaped, so one that lives for under 10 ms is often never seen. On a busy processor such runs
   are kept, and can decide a race between two different commands. An exact count needs ptrace, or a
   cgroup for each run, which would slow the command or need privileges.
-- **Is a real difference that's below the margin a win?** Here it isn't. A command wins only when
-  the other takes longer by more than the margin, so a difference that's very near the margin ends
-  undecided.
-- **Is "faster" about the typical run or the average one?** Here it's the median pair, since no
-  honest bound on an average exists for times that can have any tail. The report warns when the
-  averages tell another story.
-- **Is an exit code other than 0 a crash?** Here it is, since a command that fails early looks fast.
 - **Should every fatal signal clean up?** Here only the five that ask a program to stop do, which
   are listed below. A stray SIGUSR1 or SIGALRM ends the runner as SIGKILL would, and so does a
   second Ctrl-C, so rule 6 doesn't cover them. Catching the others would also catch any that the
@@ -27,12 +17,15 @@
    same way whichever command was disturbed.
 4. If one command causes most of the discards, the report says so.
 5. A run that crashed, hung or was cut short never counts as a timing, and nor does a warm-up, or a
-   run during which the runner was suspended.
+   run during which the runner was suspended, or one whose line fails because any stage of a
+   pipeline crashed.
 6. Nothing that a run started is still alive when the next run starts, or when the race ends.
 7. The race stops at the first pair that gives an answer, and never runs on past its budget.
 
 ## Other rules
 - A margin is a share of the faster command's time. With 0%, any consistent difference wins.
+- Any `|` in a line calls for bash, even one that's quoted or is part of `||`. Bash is looked for in
+  PATH alone, and doesn't read ~/.bashrc.
 - The race ends with exit code 2 once a command has failed five times without ever working. One that
   has worked is tried until the budget ends.
 - A program that can't be started, a kernel without scheduler statistics, or a process that can't be

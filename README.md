@@ -30,10 +30,13 @@ run in progress and prints the report so far. Ctrl-Z suspends the runner, but no
 budget. That run is repeated afterward, unless it crashed.
 
 Each command is one argument. Plain words are run directly. If either command has shell syntax, such
-as quotes or a pipe, both are run by /bin/sh, and both times include its start. Their input and
-output are /dev/null. Two things to know about a shell line:
-- **Only the shell's exit code is seen.** In `./new | wc -l` or `./new; true`, a crash of ./new goes
-  unnoticed, and is timed as a quick run. Use `&&`, and `bash -o pipefail -c '…'` for a pipeline.
+as quotes or a `>`, both are run by /bin/sh, and both times include its start. Their input and
+output are /dev/null. Three things to know about a shell line:
+- **If either line has a `|`, both are run by bash, with `pipefail` on.** A pipeline then fails when
+  any stage does, with the code of the last stage to fail. So does `yes | head`, unless the line
+  begins with `set +o pipefail;`. Without bash, such a race ends with exit code 2.
+- **Only the line's exit code is seen.** In `./new; true` or `./new || true`, a crash of ./new is
+  timed as a quick run. So is one in a pipeline of a script or another shell that the line starts.
 - **The real work is in a subprocess,** whose wait is only sampled. For one program, write
   `exec ./new > out`, and its wait is exact.
 
@@ -97,7 +100,7 @@ that a race gets as far as an answer, which is only tested.
 
 ## What's only tested
 The rest is only tested, including the options and their defaults, which command line is run for A
-and for B, and the report. The tests in src/ check the interval's coverage and the races on
+and for B and by which shell, and the report. The tests in src/ check the interval's coverage and the races on
 simulated noise, and run the whole program on a simulated machine. The scripts in test/ use real
 processes that crash, hang, leave their group three generations deep and compete for a processor,
 and they suspend the runner and send it each of the five signals.

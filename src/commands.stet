@@ -8,13 +8,24 @@ fn needs_shell(line: Str) -> Bool {
   line.bytes.skip(0, plain) < line.size or line.trim().cut(' ').0.contains("=")
 }
 
+// Even a | that's quoted, or is part of ||, counts.
+pub fn has_pipe(line: Str) -> Bool { line.has('|') }
+
+// Unless `pipefail` is on, a pipeline hides the failure of any stage but its last, and /bin/sh may
+// not have that option.
+pub fn needs_bash(a: Str, b: Str) -> Bool { has_pipe(a) or has_pipe(b) }
+
 // A shell takes time to start, so it's avoided if possible, and otherwise both commands pay for it.
 pub fn parse(a: Str, b: Str) -> [Words; 2] {
   require not a.is_blank() and not b.is_blank()
 
+  if needs_bash(a, b) { return [in_bash(a), in_bash(b)] }
   if needs_shell(a) or needs_shell(b) { [in_shell(a), in_shell(b)] } else { [split(a), split(b)] }
 }
 
 fn in_shell(line: Str) -> Words { ["/bin/sh", "-c", "--", copy line] }
+
+// Under ssh, bash would otherwise read ~/.bashrc at the start of every run.
+fn in_bash(line: Str) -> Words { ["bash", "--norc", "-o", "pipefail", "-c", "--", copy line] }
 
 fn split(line: Str) -> Words { line.words().map(word => copy word) }

@@ -4,13 +4,22 @@ test "plain commands are run directly" {
 }
 
 test "if either command needs a shell, both get one" {
-  line = each("a | b", "a > out", "a 'b c'", "a *.txt", "N=1 a", "a $HOME", "~/a", "a\nb")
+  line = each("a > out", "a 'b c'", "a *.txt", "N=1 a", "a $HOME", "~/a", "a\nb")
   [a, b] = parse(line, "new")
   expect a == ["/bin/sh", "-c", "--", line] and b == ["/bin/sh", "-c", "--", "new"]
   expect parse("new", line) == [b, a]
 }
 
 test "each character that's special to a shell gets one" {
-  special = each("|&;<>()$`\\\"'*?[#~!\{\t\n".char_list())
+  special = each("&;<>()$`\\\"'*?[#~!\{\t\n".char_list())
   expect parse("a {special}b", "new")[0][0] == "/bin/sh"
+}
+
+test "if either command has a |, both get bash with pipefail" {
+  line = each("a | b", "a|b", "a || b", "a '|'", "a |b")
+  other = each("new", "new > out", "c | d")
+  bash: List<Text> = ["bash", "--norc", "-o", "pipefail", "-c", "--"]
+  [a, b] = parse(line, other)
+  expect a == bash + [copy line] and b == bash + [copy other]
+  expect parse(other, line) == [b, a]
 }

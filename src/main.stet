@@ -90,5 +90,9 @@ fn run(options: Options) -> u8 {
 
 fn main() -> u8 {
   options = cli.read<Options>("fair-race") catch e { return cli.report(e) }
-  run(options) catch e { io.report(2, "fair-race: {system.unquoted_line("{e}")}") }
+  run(options) catch e {
+    is_bash_missing = e is child.CannotStart(_) and commands.needs_bash(options.a, options.b)
+    context = if is_bash_missing { "a race with a | needs bash, for its pipefail: " } else { "" }
+    io.report(2, "fair-race: {system.unquoted_line("{context}{e}")}")
+  }
 }

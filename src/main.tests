@@ -127,6 +127,19 @@ test "exits with 2 for a command that never works" {
   })
 }
 
+test "without bash, a race with a | says that it needs it, and any other race runs" {
+  with_tool(() => {
+    Exec.register("/bin/sh", Script { steps: [:sleep(10ms)] })
+    expect run_command("-m 2% 'quick > out' quick").exit_code == 0
+    expect run_command(each("-m 2% 'quick | slow' quick", "-m 2% quick 'quick | slow'"))
+      == CommandResult {
+        exit_code: 2,
+        stderr: "fair-race: a race with a | needs bash, for its pipefail: "
+          + "can't run bash: no such file or folder\n",
+      }
+  })
+}
+
 test "a signal kills the run in progress, gives the report so far, and then ends the program" {
   (signal, code): (unix.SignalKind, Int) =
     each((:hup, 129), (:int, 130), (:quit, 131), (:term, 143), (:xcpu, 152))

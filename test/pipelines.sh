@@ -53,6 +53,11 @@ expect_failure B 5 1
 race 0 -m 1000% --max-wait 100% 'seq 100000 | wc -l' 'seq 100000 | wc -l'
 expect_text ' 0 dropped for a failed run'
 
+raced='with no bash' code=0
+env PATH="$PWD" "$PROGRAM" -m 5% ': | :' : > out 2>&1 || code=$?
+[ "$code" = 2 ] || stop "expected exit code 2, but got $code"
+expect_text 'needs bash'
+
 # Every way that three stages can each work, fail or crash, wherever the pipeline is in its line, and
 # on either side. The line has the code of the last stage to fail, and is timed only if none did.
 for first in 0 3 139; do for second in 0 4 139; do for third in 0 5 139; do
