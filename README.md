@@ -34,7 +34,8 @@ as quotes or a `>`, both are run by /bin/sh, and both times include its start. T
 output are /dev/null. Three things to know about a shell line:
 - **If either line has a `|`, both are run by bash, with `pipefail` on.** A pipeline then fails when
   any stage does, with the code of the last stage to fail. So does `yes | head`, unless the line
-  begins with `set +o pipefail;`. Without bash, such a race ends with exit code 2.
+  begins with `set +o pipefail;`, which the report suggests after a code of 141. Without bash, such
+  a race ends with exit code 2.
 - **Only the line's exit code is seen.** In `./new; true` or `./new || true`, a crash of ./new is
   timed as a quick run. So is one in a pipeline of a script or another shell that the line starts.
 - **The real work is in a subprocess,** whose wait is only sampled. For one program, write

@@ -1,6 +1,7 @@
 // Puts the result of a race into words.
 import printf
 import unicode
+import ./commands { has_pipe }
 import ./evidence { Elapsed, Estimate, Side, Verdict, gap, median }
 import ./percent { Percent, million }
 import ./race { Ending, Race }
@@ -17,7 +18,13 @@ pub fn write(result: Race, ending: Ending, commands: [Text; 2]) -> Text {
     pairs_line(result.tally),
   ]
   if result.tally.discards.culprit() is some(side) { lines.push(blame_line(result.tally, side)) }
-  lines.append(Side.all.filter_map(side => failure_line(result, side)))
+  for side in Side.all {
+    if failure_line(result, side) is some(line) { lines.push(line) }
+    if has_pipe(commands[Int(side)]) and result.health(side).last_failure == :exited(141) {
+      lines.push(broken_pipe_line)
+    }
+  }
+
   if ending is :answered(verdict) and average_line(result, verdict) is some(line) {
     lines.push(line)
   }
@@ -173,6 +180,9 @@ fn failure_line(result: Race, side: Side) -> Text? {
     "{health.failed.with_commas()} of {(health.failed + health.finished).with_noun("run", "runs")}"
   "{side.label} failed in {share}, warm-ups included. The last to fail {failure}."
 }
+
+const broken_pipe_line =
+  `Code 141 usually means a broken pipe. To allow that, begin the line with "set +o pipefail;".`
 
 // A median can't see a command that's very slow now and then, so this says when the means disagree.
 fn average_line(result: Race, verdict: Verdict) -> Text? {

@@ -4,7 +4,11 @@ import ./runs { Outcome, Timing }
 fn took(elapsed: Elapsed, waited: Size = 0) -> Outcome { :timed(Timing { elapsed, waited }) }
 
 // The report on a race whose commands have these outcomes, and whose time then runs out.
-fn report_on(pairs: [(Outcome, Outcome)], margin: Size = 20_000) -> Text {
+fn report_on(
+  pairs: [(Outcome, Outcome)],
+  margin: Size = 20_000,
+  lines: [Text; 2] = ["./old", "./new --fast"],
+) -> Text {
   var runs_so_far = 0
   var result = Race.new(Rules {
     margin: Percent { ppm: margin },
@@ -20,7 +24,7 @@ fn report_on(pairs: [(Outcome, Outcome)], margin: Size = 20_000) -> Text {
     if side is :a { a } else { b }
   })
 
-  write(result, ending, ["./old", "./new --fast"])
+  write(result, ending, lines)
 }
 
 test "a winner" {
@@ -122,6 +126,28 @@ test "names the command that never worked" {
   crash: Outcome = :failed(:killed(11))
   expect report_on(List.filled(5, (crash, took(1000)))).starts_with("No answer: A failed every")
   expect report_on(List.filled(5, (took(1000), crash))).starts_with("No answer: B failed every")
+}
+
+test "a broken pipe is explained just after the failure of a line that has a |, and only then" {
+  (a, b): (Text, Text) = (each("yes | head", "old"), each("yes | head", "new"))
+  (code_a, code_b) = (each(141, 1), each(141, 1))
+  earlier: Outcome = :failed(:exited(each(141, 1)))
+  text = report_on(
+    [(earlier, earlier), (:failed(:exited(code_a)), :failed(:exited(code_b)))],
+    lines: [a, b],
+  )
+
+  var expected = "dropped for a failed run.\n"
+  for (label, line, code) in [("A", a, code_a), ("B", b, code_b)] {
+    expected += "{label} failed in 2 of 2 runs, warm-ups included. "
+      + "The last to fail exited with code {code}.\n"
+    if line == "yes | head" and code == 141 {
+      expected += "Code 141 usually means a broken pipe. "
+        + "To allow that, begin the line with \"set +o pipefail;\".\n"
+    }
+  }
+
+  expect text.ends_with(expected)
 }
 
 test "a winner that's slower on average isn't passed off as simply faster" {

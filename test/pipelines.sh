@@ -39,6 +39,10 @@ expect_failure A 2 139
 race 2 -m 5% -w 0 true 'cd . && sh ends.sh 3 | sh ends.sh 4 | cat && true'
 expect_failure B 5 4
 
+race 2 -m 5% -w 0 'yes | head -n 1' true
+expect_failure A 5 141 \
+  'Code 141 usually means a broken pipe. To allow that, begin the line with "set +o pipefail;".'
+
 # What a line passes over on purpose isn't a failure.
 race 2 -m 5% -w 0 'false | cat || true' 'exit 141'
 expect_failure B 5 141
