@@ -65,6 +65,47 @@ test "a run may wait for 5% of its time, unless --max-wait says otherwise" {
   })
 }
 
+type Job { is_long: Bool, late: u8 }
+
+fn unwatched_warning(label: Str) -> Text {
+  "Most of {label}'s work was too brief for its waits to be read, so a busy processor could have\n"
+    + "gone unnoticed. If the line runs one program through a shell, begin it with \"exec\".\n"
+}
+
+// All are in microseconds of processor time. Each command's first thread works for `own`, and its
+// subprocess for `early` in the first 10 ms and `late` after that. Only a long run is ever sampled.
+test "the report ends by warning of just the commands whose work was mostly unwatched" (
+  own: u8,
+  early: u8,
+  jobs: [Job; 2],
+  has_time_to_answer: Bool,
+) {
+  with_tool(() => {
+    write_file("/proc/55/task/55/schedstat", "{Int(early) * 1000} 0 1\n")
+    for pid in 4_000_000..4_000_016 {
+      write_file("/proc/{pid}/schedstat", "{Int(own) * 1000} 0 1\n")
+      write_file("/proc/{pid}/task/{pid}/schedstat", "{Int(own) * 400} 0 1\n")
+      write_file("/proc/{pid}/task/{pid}/children", "55 ")
+    }
+
+    var expected = "0 set aside for scheduling delays, 0 dropped for a failed run.\n"
+    for at, job in jobs {
+      label = ["A", "B"][at]
+      used = Int(own) + early + job.late
+      Exec.register(label, Script {
+        steps: [:sleep(if job.is_long { 15ms } else { 5ms })],
+        resource_usage: (used / 3, used - used / 3, none),
+      })
+
+      unwatched = Int(job.late) + if job.is_long { 0 } else { early }
+      if unwatched > used - unwatched { expected += unwatched_warning(label) }
+    }
+
+    result = run_command("-m 2% -w 0 -b {if has_time_to_answer { "1s" } else { "42ms" }} A B")
+    expect result.exit_code == Int(not has_time_to_answer) and result.stdout.ends_with(expected)
+  })
+}
+
 test "a run is hung after a quarter of the budget, unless --timeout says otherwise" {
   (options, timeout) = each(("", 15s), ("--budget 4s", 1s), ("--budget 4s --timeout 1.5s", 1.5s))
   with_tool(() => {

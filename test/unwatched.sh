@@ -5,7 +5,7 @@ set -eu
 # Computes for about as many milliseconds as its argument says, and starts no other process.
 cat > work <<'END'
 #!/bin/sh
-left=$(($1 * 800))
+left=$(($1 * 300))
 while [ $left -gt 0 ]; do left=$((left - 1)); done
 END
 chmod +x work
@@ -29,3 +29,18 @@ expect_warnings A './work 3 > out' 'exec ./work 3 > out'
 expect_warnings B 'exec ./work 3 > out' './work 3 > out'
 expect_warnings '' './work 3' './work 3'
 expect_warnings '' './work 300 > out' './work 300 > out'
+
+# Wherever the brief work is: in a pipeline, in many pieces that make a long run, or in an orphan
+# that's reaped during the run or after it.
+for line in \
+  './work 3 | cat' \
+  'for _ in $(seq 40); do ./work 1; done' \
+  '(./work 4 &) | cat' \
+  '(for _ in $(seq 40); do ./work 1; done &) | cat; sleep 0.3' \
+  '(while :; do ./work 1; done &); sleep 0.1'
+do
+  expect_warnings A "$line" 'exec ./work 3'
+done
+
+# Long work is watched, even in an orphan.
+expect_warnings '' '(./work 300 &) | cat' './work 1000000 & sleep 0.3'
