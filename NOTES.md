@@ -1,10 +1,9 @@
 # Notes
 
 ## Open questions
-- **Is sampling enough for the waits of subprocesses?** The kernel forgets a wait when its process
-  is reaped, so one that lives for under 10 ms is often never seen. On a busy processor such runs
-  are kept, and can decide a race between two different commands. An exact count needs ptrace, or a
-  cgroup for each run, which would slow the command or need privileges.
+- **Is it enough to warn of the unwatched work that the kernel counts?** It keeps no total for a
+  subprocess whose parent ignores SIGCHLD, so rule 8 can't cover that one's work. Counting it needs
+  ptrace, or a cgroup for each run, which would slow the command or need privileges.
 - **Should every fatal signal clean up?** Here only the five that ask a program to stop do, which
   are listed below. A stray SIGUSR1 or SIGALRM ends the runner as SIGKILL would, and so does a
   second Ctrl-C, so rule 6 doesn't cover them. Catching the others would also catch any that the
@@ -21,6 +20,7 @@
    pipeline crashed.
 6. Nothing that a run started is still alive when the next run starts, or when the race ends.
 7. The race stops at the first pair that gives an answer, and never runs on past its budget.
+8. If most of a command's work went unwatched, the report says so.
 
 ## Other rules
 - A margin is a share of the faster command's time. With 0%, any consistent difference wins.
@@ -36,6 +36,7 @@
   a little longer.
 - A run's orphans are reaped at the next sample of its waits, so a command that waits for one to go
   is held up until then.
+- A command's processor time includes that of its orphans, and of what the cleanup has to kill.
 - A discard where both commands waited too long is blamed on neither.
 - The printed interval is rounded outward, to a hundredth of a percent. An end that this would take
   to the other side of the margin is printed with four decimal places.

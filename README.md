@@ -56,6 +56,14 @@ sampled, at most every 10 ms and less often if there are many. Their waits after
 missed, and so is the whole wait of one that lives and dies between two samples. Nothing here sees a
 hypervisor's pauses, or contention for caches or disks, which count as noise.
 
+**The report ends with a warning if sampling saw too little** of a command: that is, if over its kept
+runs, more than half of its processor time was used after a thread's waits were last read, or by one
+that was never read. Expect it when the work is in subprocesses or other threads that each live for
+under about 10 ms, or longer if there are many. It changes no verdict, discard or exit code, and a
+busy processor may still have picked the winner. Without it, up to half of the work may have gone
+unwatched. The kernel keeps no total for a subprocess whose parent ignores SIGCHLD, so its work
+can't bring the warning.
+
 **A run has failed** if it's killed, exits with anything but 0, or reaches the timeout. Its pair is
 dropped, and the report says so. After every run, its process group is killed, and so is any process
 that left the group. The cleanup may run past the budget, since it gives each process 30 s to die.

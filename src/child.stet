@@ -4,8 +4,9 @@ import io
 import system
 import tasks
 import unix
-import ./reaper { Reaper }
-import ./runs { Outcome, Timing }
+import ./evidence { Elapsed }
+import ./reaper { Reaper, ends_within, processor_time }
+import ./runs { Outcome, Timing, Work }
 import ./waits
 
 // `cause` is none for a file that isn't a program.
@@ -25,10 +26,16 @@ pub type Words = List<Text> where it.size > 0
 pub fn run(words: Words, timeout: Duration, cleaner: Reaper) -> Outcome? {
   // Every way out of here, once the command has started, goes through the cleanup.
   claim after exec.start(_, _) returned :started(_) { Reaper.clean_up called }
-  claim if succeeds and result is some(:timed(_)) { Reaper.clean_up returned :exited(0) }
+  claim if succeeds and result is some(:timed(_)) {
+    Reaper.clean_up returned reaper.Cleanup { end: :exited(0), .. }
+  }
 
   // A time is the stopwatch's own.
-  claim if succeeds and result is some(:timed(timing)) { time returned some(timing) }
+  claim if succeeds and result is some(:timed(timing)) {
+    last time returned some(reading)
+      and timing.elapsed == reading.elapsed
+      and timing.waited == reading.waited
+  }
 
   // The command gets a group of its own, and a cleanup that fails is never passed over.
   claim before exec.start(_, start) { start.group is :new_group }
@@ -46,15 +53,29 @@ pub fn run(words: Words, timeout: Duration, cleaner: Reaper) -> Outcome? {
     :failed(cause) => fail CannotStart { program: words[0], cause }
   }
 
-  timing = time(process, started_at, wait_before_start, timeout, cleaner) catch e {
+  reading = time(process, started_at, wait_before_start, timeout, cleaner) catch e {
     _ = cleaner.clean_up(process)
     if tasks.is_canceled() { return none }
     fail e
   }
 
   is_cut_short = tasks.is_canceled()
-  end = cleaner.clean_up(process)
-  if is_cut_short { none } else { outcome(timing, end) }
+  cleanup = cleaner.clean_up(process)
+  if is_cut_short { return none }
+  outcome(reading?.timing(cleanup.used_by_leftovers), cleanup.end)
+}
+
+// What's known of a run when its leader ends, in microseconds. `used` is the processor time of the
+// processes that have been reaped and of the leader, and `watched` is the time that `waited`
+// covers.
+data Reading { elapsed: Elapsed, waited: Size, used: Size, watched: Size }
+
+fn Reading.timing(self, used_by_leftovers: Size) -> Timing {
+  used = @used + used_by_leftovers
+
+  // A process that's watched can be missing from `used`, if its parent ignores SIGCHLD.
+  work = Work { used, unwatched: max(used - @watched, 0) }
+  Timing { elapsed: @elapsed, waited: @waited, work }
 }
 
 // Waits for the process to end, and leaves it unreaped. Returns none if it didn't end in time.
@@ -64,7 +85,7 @@ fn time(
   wait_before_start: Size,
   timeout: Duration,
   cleaner: Reaper,
-) -> Timing? {
+) -> Reading? {
   claim if succeeds {
     last ends_within returned has_ended and (result is not none) == has_ended
   }
@@ -76,51 +97,58 @@ fn time(
 
   wait_after_start = waits.own_wait()
   var watch = waits.Watch.new(Exec.pid(process)), pause = min_pause
-  var wait_at_last_look = wait_after_start
+  var wait_at_last_look = wait_after_start, used_by_orphans: Size = 0
   loop {
     time_left = timeout - (Clock.monotonic_micros() - started_at) * 1us
     if ends_within(process, min(pause, time_left)) { break }
     if time_left <= pause or tasks.is_canceled() { return none }
 
     wait_at_last_look = waits.own_wait()
-    pause = look(edit watch, process, cleaner)
+    pause = look(edit watch, edit used_by_orphans, process, cleaner)
   }
 
   // The clock counts whole microseconds, and no run takes none.
   elapsed = max(Clock.monotonic_micros() - started_at, 1)
   wait_to_notice = waits.own_wait_since(wait_at_last_look)
   usage = waits.of_process(Exec.pid(process))
+  used = processor_time(process)
 
   // Our own waits hold up the stopwatch, unless it was the new child that had our processor.
   wait_to_start = max(wait_after_start - wait_before_start - usage.ran, 0)
 
   // Nor can they have added more to the time than the command's own work leaves room for.
-  own_delay = min(wait_to_start + wait_to_notice, max(elapsed - least_life(process, usage), 0))
-  Timing { elapsed, waited: watch.total_at_end(usage) + own_delay }
+  own_delay = min(wait_to_start + wait_to_notice, max(elapsed - least_life(usage, used), 0))
+  Reading {
+    elapsed,
+    waited: watch.total_at_end(usage) + own_delay,
+    used: used + used_by_orphans,
+    watched: watch.watched_at_end(usage),
+  }
 }
 
 // The least time, in microseconds, that a command which has ended can have taken. `usage` is its
-// first thread's.
-fn least_life(process: exec.Child, usage: waits.Usage) -> Int {
-  :ok(in_user, in_kernel, _) = Exec.resource_usage(process)
-    else panic("a process that has ended, and isn't reaped, has its usage")
-  max(usage.ran + usage.waited, (in_user + in_kernel) / Process.cpu_count())
-}
-
-fn ends_within(process: exec.Child, limit: Duration) -> Bool {
-  tasks.limit_waits(limit, () => Exec.wait_without_reaping(process)) is :exited
-    or Exec.has_ended(process)
+// first thread's, and `used` is its leader's processor time.
+fn least_life(usage: waits.Usage, used: Size) -> Int {
+  max(usage.ran + usage.waited, used / Process.cpu_count())
 }
 
 const min_pause = 10ms
 
 // Collects the run's waits so far, and then reaps its orphans, whose waits go with them.
 // Returns how long to pause before the next look, so that looking takes at most 1% of a processor.
-fn look(edit watch: waits.Watch, process: exec.Child, cleaner: Reaper) -> Duration {
+fn look(
+  edit watch: waits.Watch,
+  edit used_by_orphans: Size,
+  process: exec.Child,
+  cleaner: Reaper,
+) -> Duration {
   nanos_before = Process.read_clock(:thread)
   orphans = cleaner.leftovers()
   watch.look(orphans, () => Exec.has_ended(process))
-  if not orphans.is_empty() { cleaner.reap_exited(() => Exec.has_ended(process)) }
+  if not orphans.is_empty() {
+    used_by_orphans += cleaner.reap_exited(() => Exec.has_ended(process))
+  }
+
   cost = (Process.read_clock(:thread) - nanos_before) / 1000 * 1us
   max(cost * 100, min_pause)
 }

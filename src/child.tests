@@ -92,7 +92,11 @@ test "of our wait at the end of a busy run, only the part after the command ende
       Fs.write_file(own_file, "5000000 {(7 + own_wait) * 1000} 4\n")
     },
   )
-  expect outcome == :timed(Timing { elapsed, waited: queued + late * 1000 })
+  expect outcome == :timed(Timing {
+    elapsed,
+    waited: queued + late * 1000,
+    work: Work { used, unwatched: used - leader_ran },
+  })
 }
 
 // These add up as a run goes on, so they would get a slow command's runs set aside.
@@ -188,7 +192,7 @@ test "a run whose wait can't be read is an error, and is still cleaned up" {
 test "a run that fails has no time" { expect run_script(Script { code: 3 }) == :failed(:exited(3)) }
 
 test outcome {
-  Timing { elapsed: 9, waited: 1 }, :exited(0)  => :timed(Timing { elapsed: 9, waited: 1 })
+  Timing { elapsed: 9, waited: 1 }, :exited(0)  => :timed(Timing { elapsed: 9, waited: 1, work: Work { used: 0, unwatched: 0 } })
   Timing { elapsed: 9, waited: 1 }, :killed(11) => :failed(:killed(11))
   none, :exited(0)                              => :failed(:hung)
 }
@@ -266,6 +270,23 @@ test "during a run, its orphans are reaped once they exit, and no other process 
       expect Exec.orphans == expected and Exec.signals.is_empty()
     },
   )
+}
+
+// The first look reads 300 us of work from each orphan, and reaps the one that has exited.
+test "a run's work includes its orphans', whether they're reaped during it or after it" {
+  sim.set_max_delay(0ms)  // The first look has to come on time.
+  Exec.register("job", Script { steps: [:sleep(15ms)] })
+  cleaner = Reaper.new()
+  Exec.orphans.push(Orphan { pid: 77 })
+  Exec.orphans.push(Orphan { pid: 88, is_running: true })
+  for pid in [77, 88] {
+    Fs.write_file("/proc/{pid}/task/{pid}/schedstat", "300000 0 1\n")
+  }
+
+  for used in [310, 5000, 302] { Exec.resource_usage.answer_next(:ok(used - 1, 1, none)) }
+
+  work = Work { used: 5612, unwatched: 10 + 1000 + 2 }
+  expect run(["job"], 1s, cleaner) == :timed(Timing { elapsed: 15_000, waited: 300, work })
 }
 
 test "a file that isn't a program is an error, and not a crash" {

@@ -101,7 +101,7 @@ test "the report ends by warning of just the commands whose work was mostly unwa
       if unwatched > used - unwatched { expected += unwatched_warning(label) }
     }
 
-    result = run_command("-m 2% -w 0 -b {if has_time_to_answer { "1s" } else { "42ms" }} A B")
+    result = run_command("-m 2% -w 0 -t 1s -b {if has_time_to_answer { "1s" } else { "42ms" }} A B")
     expect result.exit_code == Int(not has_time_to_answer) and result.stdout.ends_with(expected)
   })
 }

@@ -28,21 +28,30 @@ pub fn Reaper.leftovers(self) -> List<Int> { orphans().filter(pid => not @bystan
 
 // Reaps the leftovers that have exited, as init would if they weren't ours, since a command may be
 // waiting for one to go. It stops early once `has_ended`, so as not to hold up the stopwatch.
-pub fn Reaper.reap_exited(self, has_ended: fn() -> Bool) {
+// Returns the processor time of those that it reaped.
+pub fn Reaper.reap_exited(self, has_ended: fn() -> Bool) -> Size {
   claim before Exec.take_adopted(pid) { not @bystanders.has(pid) }
 
   // The rest of such a process's group may still be at work.
   claim never uses Exec.signal
 
+  var used: Size = 0
   for pid in exited_orphans() {
-    if has_ended() { return }
-    if not @bystanders.has(pid) { _ = exec.wait_for_end(take_orphan(pid)) }
+    if has_ended() { break }
+    if @bystanders.has(pid) { continue }
+    orphan = take_orphan(pid)
+    used += processor_time(orphan)
+    _ = exec.wait_for_end(orphan)
   }
+
+  used
 }
 
-// Kills the leader's group and whatever escaped from it, and waits until they're all gone. Returns
-// how the leader itself ended.
-pub fn Reaper.clean_up(self, leader: exec.Child) -> exec.StopResult {
+// `end` is how the leader itself ended, and `used_by_leftovers` is the others' processor time.
+pub data Cleanup { end: exec.StopResult, used_by_leftovers: Size }
+
+// Kills the leader's group and whatever escaped from it, and waits until they're all gone.
+pub fn Reaper.clean_up(self, leader: exec.Child) -> Cleanup {
   // It only returns once the kernel, asked after the last kill, lists no child but the bystanders.
   claim if succeeds {
     last Exec.adopted returned :ok(running)
@@ -61,7 +70,7 @@ pub fn Reaper.clean_up(self, leader: exec.Child) -> exec.StopResult {
 
   // The leader's group is always killed, and a bystander never is.
   claim exec.stop(leader, :kill, _) called
-  claim if succeeds { result is not :timed_out }
+  claim if succeeds { result.end is not :timed_out }
   claim before Exec.take_adopted(pid) { not @bystanders.has(pid) }
   claim never uses Exec.signal_adopted
 
@@ -70,10 +79,11 @@ pub fn Reaper.clean_up(self, leader: exec.Child) -> exec.StopResult {
     end = kill(leader)
 
     // Each process that dies hands its children to us, for the next round.
+    var used: Size = 0
     loop {
       leftovers = @leftovers()
-      if leftovers.is_empty() { return end }
-      for pid in leftovers { _ = kill(take_orphan(pid)) }
+      if leftovers.is_empty() { return Cleanup { end, used_by_leftovers: used } }
+      for pid in leftovers { used += kill_orphan(take_orphan(pid)) }
     }
   })
 }
@@ -89,6 +99,30 @@ fn kill(process: exec.Child) -> exec.StopResult {
 
   if end is :timed_out { fail CannotCleanUp { cause: :busy } }
   end
+}
+
+// Returns its processor time, which can only be read between its death and its reaping.
+fn kill_orphan(orphan: exec.Child) -> Size {
+  // It may lead no group. If it can't be signaled at all, the wait says so.
+  for group in [true, false] { _ = Exec.signal(orphan, :kill, group) }
+  if not ends_within(orphan, time_to_die) { fail CannotCleanUp { cause: :busy } }
+  used = processor_time(orphan)
+  _ = kill(orphan)
+  used
+}
+
+// Leaves the process unreaped.
+pub fn ends_within(process: exec.Child, limit: Duration) -> Bool {
+  tasks.limit_waits(limit, () => Exec.wait_without_reaping(process)) is :exited
+    or Exec.has_ended(process)
+}
+
+// The microseconds that a process which has ended spent on processors, with its threads and the
+// processes that it waited for.
+pub fn processor_time(process: exec.Child) -> Size {
+  :ok(in_user, in_kernel, _) = Exec.resource_usage(process)
+    else panic("a process that has ended, and isn't reaped, has its usage")
+  in_user + in_kernel
 }
 
 // The children that we didn't start, alive or not.

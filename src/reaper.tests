@@ -18,7 +18,7 @@ test "a leftover's own descendants are killed too, however deep they go" {
     Exec.adopted.answer_next(:ok([pid]))
   }
 
-  expect cleaner.clean_up(start_leader()) == :killed(9)
+  expect cleaner.clean_up(start_leader()).end == :killed(9)
   expect Exec.orphans.is_empty()
 }
 
@@ -26,7 +26,7 @@ test "a cancel doesn't cut the cleanup short" {
   cleaner = Reaper.new()
   leader = start_leader()
   Exec.orphans.push(Orphan { pid: 77, is_running: true })
-  expect tasks.limit_waits(0s, () => cleaner.clean_up(leader)) == :killed(9)
+  expect tasks.limit_waits(0s, () => cleaner.clean_up(leader)).end == :killed(9)
   expect Exec.orphans.is_empty()
 }
 
@@ -57,7 +57,7 @@ test "a process that's slow to die is waited for, even past the budget" {
   make_next_kill_fail()
   leader = start_leader(lifetime: 20s)
   budget_left = each(1m, 0s)
-  expect tasks.limit_waits(budget_left, () => cleaner.clean_up(leader)) == :exited(0)
+  expect tasks.limit_waits(budget_left, () => cleaner.clean_up(leader)).end == :exited(0)
 }
 
 test "a process that won't die is an error" {
@@ -68,9 +68,21 @@ test "a process that won't die is an error" {
   expect 30s <= Clock.monotonic() - began < 32s
 }
 
+test "a leftover that won't die is an error" {
+  cleaner = Reaper.new()
+  leader = start_leader(lifetime: 1ms)
+  _ = tasks.sleep(1s)
+  Exec.orphans.push(Orphan { pid: 77, is_running: true })
+  began = Clock.monotonic()
+  make_next_kill_fail()  // This is the leader's, and the leftover then gets two signals.
+  for _ in 0..2 { Exec.signal.answer_next(:done) }
+  expect cleaner.clean_up(leader) fails CannotCleanUp { cause: :busy }
+  expect 30s <= Clock.monotonic() - began < 32s
+}
+
 test "reaping stops when the command ends" {
   cleaner = Reaper.new()
   for pid in 77..80 { Exec.orphans.push(Orphan { pid }) }
-  cleaner.reap_exited(() => Exec.orphans.size < 3)
+  _ = cleaner.reap_exited(() => Exec.orphans.size < 3)
   expect Exec.orphans.size == 2
 }

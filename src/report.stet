@@ -29,6 +29,10 @@ pub fn write(result: Race, ending: Ending, commands: [Text; 2]) -> Text {
     lines.push(line)
   }
 
+  for side in Side.all {
+    if result.tally.work(side).is_mostly_unwatched() { lines.push(unwatched_line(side)) }
+  }
+
   lines.join("\n") + "\n"
 }
 
@@ -191,4 +195,9 @@ fn average_line(result: Race, verdict: Verdict) -> Text? {
     Estimate { low: average, median: average, high: average }.verdict(result.rules.margin)
   if by_average == verdict { return none }
   "The verdict is about the typical pair. On average, {comparison(average)}."
+}
+
+fn unwatched_line(side: Side) -> Text {
+  "Most of {side.label}'s work was too brief for its waits to be read, so a busy processor could have\n"
+    + `gone unnoticed. If the line runs one program through a shell, begin it with "exec".`
 }

@@ -1,5 +1,5 @@
 import ./race { Rules }
-import ./runs { Outcome, Timing }
+import ./runs { Outcome, Timing, Work }
 
 fn took(elapsed: Elapsed, waited: Size = 0) -> Outcome { :timed(Timing { elapsed, waited }) }
 
@@ -162,6 +162,36 @@ test "a command that's very slow now and then isn't passed off as equal" {
   expect text.ends_with(
     "The verdict is about the typical pair. On average, B takes 100.00% longer than A.\n"
   )
+}
+
+fn worked(used: Size, unwatched: Size, elapsed: Elapsed = 1000) -> Outcome {
+  :timed(Timing { elapsed, waited: 0, work: Work { used, unwatched } })
+}
+
+test "the warning of unwatched work goes by the total over the kept runs, and needs over half" {
+  for (unwatched, is_warned) in [(300, false), (301, true)] {
+    runs = [worked(100, 100), worked(100, 100), worked(800, unwatched)]
+    expect report_on(runs.map(run => (run, took(1000)))).contains("Most of A's") == is_warned
+  }
+}
+
+test "a pair that isn't kept neither brings that warning nor holds it back" {
+  other = each(took(1000, 900), :failed(:hung))
+  expect not report_on([(worked(900, 900), other), (other, worked(900, 900))]).contains("Most of")
+  expect report_on([(other, worked(900, 0)), (took(1000), worked(9, 9))]).contains("Most of B's")
+}
+
+test "that warning comes after every other line" {
+  text = report_on(
+    [(took(1000), :failed(:hung))]
+      + List.filled_by(50, i => (took(1000), worked(9, 9, if i == 0 { 13_000 } else { 1000 })))
+  )
+  expect text.ends_with("""
+    On average, B takes 100.00% longer than A.
+    Most of B's work was too brief for its waits to be read, so a busy processor could have
+    gone unnoticed. If the line runs one program through a shell, begin it with "exec".
+
+    """)
 }
 
 test "an interval is rounded outward, and is about the slower command" {

@@ -3,8 +3,22 @@ import unix
 import ./evidence { Elapsed }
 import ./percent { Percent, million }
 
-// Both are in microseconds. `waited` is the time spent ready to run but without a processor.
-pub data Timing { elapsed: Elapsed, waited: Size }
+// The processor time of a command's threads and subprocesses, in microseconds. `unwatched` is the
+// part that they used after their waits were last read, or without those ever being read.
+pub data Work { used: Size = 0, unwatched: Size = 0 }
+
+pub fn Work.plus(self, other: Work) -> Work {
+  Work { used: @used + other.used, unwatched: @unwatched + other.unwatched }
+}
+
+pub fn Work.is_mostly_unwatched(self) -> Bool {
+  claim result == (@unwatched > @used - @unwatched)
+
+  @unwatched * 2 > @used
+}
+
+// The times are in microseconds. `waited` is the time spent ready to run but without a processor.
+pub data Timing { elapsed: Elapsed, waited: Size, work: Work = Work {} }
 
 pub type Failure = exited(Int) | killed(Int) | hung
 

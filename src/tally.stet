@@ -2,7 +2,7 @@
 import ./boundary { ErrorRate }
 import ./evidence { Elapsed, Evidence, Side, gap }
 import ./percent { Percent }
-import ./runs { Outcome }
+import ./runs { Outcome, Work }
 
 pub data KeptPair { a: Elapsed, b: Elapsed }
 
@@ -32,6 +32,8 @@ pub type Tally {
   pub readonly evidence: Evidence,
   pub readonly discards: Discards = Discards {},
   pub readonly failed_pairs: Size = 0,
+  work_a: Work = Work {},
+  work_b: Work = Work {},
 }
   // The estimate and the table of times are about the same pairs.
   claim is_permutation(@evidence.gaps, @kept.map(pair => gap(pair.a, pair.b)))
@@ -40,19 +42,30 @@ pub fn Tally.new(error_rate: ErrorRate) -> Tally { Tally { evidence: Evidence.ne
 
 pub fn Tally.pairs(self) -> Int { @kept.size + @discards.total() + @failed_pairs }
 
+// The total over a command's kept runs.
+pub fn Tally.work(self, side: Side) -> Work {
+  if side is :a { @work_a } else { @work_b }
+}
+
 pub fn Tally.add(edit self, a: Outcome, b: Outcome, max_wait: Percent) {
   claim @pairs() == old @pairs() + 1
 
   // A pair counts if both of its runs finished undisturbed, and otherwise leaves no trace in the
-  // times or the evidence.
+  // times, the evidence or the totals of work.
   claim if a is :timed(x)
       and b is :timed(y)
       and not x.is_disturbed(max_wait)
       and not y.is_disturbed(max_wait) {
     @kept == old @kept + [KeptPair { a: x.elapsed, b: y.elapsed }]
       and is_permutation(@evidence.gaps, old @evidence.gaps + [gap(x.elapsed, y.elapsed)])
+      and @work(:a).used == old @work(:a).used + x.work.used
+      and @work(:b).used == old @work(:b).used + y.work.used
+      and @work(:a).unwatched == old @work(:a).unwatched + x.work.unwatched
+      and @work(:b).unwatched == old @work(:b).unwatched + y.work.unwatched
   } else {
-    @kept == old @kept and @evidence == old @evidence
+    @kept == old @kept
+      and @evidence == old @evidence
+      and every side: Side { @work(side) == old @work(side) }
   }
 
   // A discard is put down to the runs that were disturbed, and a failure is never called a discard.
@@ -78,6 +91,8 @@ pub fn Tally.add(edit self, a: Outcome, b: Outcome, max_wait: Percent) {
     (false, false) => {
       @kept.push(KeptPair { a: run_a.elapsed, b: run_b.elapsed })
       @evidence.add(gap(run_a.elapsed, run_b.elapsed))
+      @work_a = @work_a.plus(run_a.work)
+      @work_b = @work_b.plus(run_b.work)
     }
   }
 }

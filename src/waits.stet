@@ -45,8 +45,9 @@ pub fn check_available() {
 // waits when it exits, so they're collected by looking now and then.
 pub type Watch {
   leader: Int,
-  waited_by_thread: Map<Int, Size> = Map(),  // as of the latest look
+  usage_by_thread: Map<Int, Usage> = Map(),  // as of the latest look
   total: Size = 0,
+  watched: Size = 0,  // the processor time that the threads had used when they were last read
 }
 
 pub fn Watch.new(leader: Int) -> Watch { Watch { leader } }
@@ -60,8 +61,10 @@ pub fn Watch.look(edit self, orphans: [Int], has_ended: fn() -> Bool) {
     for thread in threads_of(pid) {
       if has_ended() { break }
       (usage, children) = read_thread(pid, thread) else continue
-      longest = max(longest, @new_wait(thread, usage))
-      @waited_by_thread[thread] = usage.waited
+      added = @added(thread, usage)
+      longest = max(longest, added.waited)
+      @watched += added.ran
+      @usage_by_thread[thread] = usage
       processes.append(children)
     }
   }
@@ -70,13 +73,20 @@ pub fn Watch.look(edit self, orphans: [Int], has_ended: fn() -> Bool) {
 }
 
 // The command's whole wait, given its leader's usage at the end.
-pub fn Watch.total_at_end(self, usage: Usage) -> Size { @total + @new_wait(@leader, usage) }
+pub fn Watch.total_at_end(self, usage: Usage) -> Size { @total + @added(@leader, usage).waited }
 
-fn Watch.new_wait(self, thread: Int, usage: Usage) -> Size {
-  earlier = @waited_by_thread.get(thread) else 0
+// How much of the command's processor time that wait covers.
+pub fn Watch.watched_at_end(self, usage: Usage) -> Size { @watched + @added(@leader, usage).ran }
 
-  // A count that has gone down belongs to a new thread with the same ID.
-  if usage.waited >= earlier { usage.waited - earlier } else { usage.waited }
+// What a thread has added to its usage since it was last read.
+fn Watch.added(self, thread: Int, usage: Usage) -> Usage {
+  earlier = @usage_by_thread.get(thread) else return usage
+  Usage { ran: growth(earlier.ran, usage.ran), waited: growth(earlier.waited, usage.waited) }
+}
+
+// A count that has gone down belongs to a new thread with the same ID.
+fn growth(earlier: Size, now: Size) -> Size {
+  if now >= earlier { now - earlier } else { now }
 }
 
 // A process can exit, or hide itself by changing its user, at any step of a look. The errors vary

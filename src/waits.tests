@@ -97,3 +97,19 @@ test "a look opens at most one more file after the end, whatever the tree and th
   watch.look([], () => Fs.list.calls.size + Fs.read.calls.size >= end)
   expect Fs.list.calls.size + Fs.read.calls.size <= end + 1
 }
+
+// Each step says which of three threads works, and for how long, before the next look.
+test "each thread's work is watched up to its last reading, and counts once" (
+  steps: List<(u8, u16)>,
+  last: u16,
+) {
+  var watch = Watch.new(10), ran = [0, 0, 0]
+  for (which, work) in steps {
+    at = Int(which) % 3
+    ran[at] += work
+    Fs.write_file("/proc/10/task/{10 + at}/schedstat", "{ran[at] * 1000} 0 1\n")
+    watch.look([], () => false)
+  }
+
+  expect watch.watched_at_end(Usage { ran: ran[0] + last, waited: 0 }) == ran.sum() + last
+}

@@ -18,24 +18,25 @@ warnings() {
 }
 
 # Races the second and third arguments, and checks that the report ends with a warning for just the
-# sides in the first. The machine may be busy, so every pair is kept.
+# sides in the first. The machine may be busy, so every pair is kept, unless a fourth argument limits
+# the wait. Brief work needs that, since a long wait would make it last until a sample.
 expect_warnings() {
-  "$PROGRAM" --margin 100000% --max-wait 100% --warm-ups 0 "$2" "$3" > report
+  "$PROGRAM" --margin 100000% --max-wait "${4:-100%}" --warm-ups 0 "$2" "$3" > report
   [ "$(sed -n '/^Most of/,$p' report)" = "$(warnings $1)" ] ||
     { echo "expected warnings for '$1' in:"; cat report; exit 1; }
 }
 
-expect_warnings A './work 3 > out' 'exec ./work 3 > out'
-expect_warnings B 'exec ./work 3 > out' './work 3 > out'
+expect_warnings A './work 3 > out' 'exec ./work 3 > out' 40%
+expect_warnings B 'exec ./work 3 > out' './work 3 > out' 40%
 expect_warnings '' './work 3' './work 3'
 expect_warnings '' './work 300 > out' './work 300 > out'
 
 # Wherever the brief work is: in a pipeline, in many pieces that make a long run, or in an orphan
 # that's reaped during the run or after it.
+expect_warnings A './work 3 | cat' 'exec ./work 3' 40%
+expect_warnings A '(./work 4 &) | cat' 'exec ./work 3' 40%
 for line in \
-  './work 3 | cat' \
   'for _ in $(seq 40); do ./work 1; done' \
-  '(./work 4 &) | cat' \
   '(for _ in $(seq 40); do ./work 1; done &) | cat; sleep 0.3' \
   '(while :; do ./work 1; done &); sleep 0.1'
 do
