@@ -111,7 +111,7 @@ expect_text '0 dropped'
 # A signal stops the run in progress, and still gives the report so far. A shell has its background
 # jobs ignore SIGINT and SIGQUIT, which env undoes.
 ulimit -c 0
-for signal in HUP INT QUIT TERM XCPU; do
+for signal in HUP INT QUIT TERM XCPU USR1 USR2 ALRM PROF RTMIN; do
   : > pids
   env --default-signal "$PROGRAM" --margin 2% true 'sh messy.sh hang' > out &
   runner=$!
@@ -126,4 +126,12 @@ for signal in HUP INT QUIT TERM XCPU; do
     stop "expected to end by SIG$signal, but got exit code $code"
   expect_text 'the race was interrupted'
   expect_all_gone
+done
+
+# A signal that was ignored at the start stays ignored. Each run sends it.
+for signal in HUP USR1 RTMAX; do
+  (
+    trap '' "$signal"
+    race 0 --margin 1000% --max-wait 100% "kill -s $signal \$PPID" "kill -s $signal \$PPID"
+  )
 done
