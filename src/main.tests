@@ -1,5 +1,5 @@
 // These tests run the real main on a simulated machine.
-import exec { Script }
+import exec { Orphan, Script }
 import sim
 import tasks
 import unix
@@ -17,6 +17,7 @@ fn with_tool(scene: fn()) {
     Exec.register("hangs", Script { steps: [:sleep(1h)] })
 
     write_file("/proc/thread-self/schedstat", "1 0 1\n")
+    write_file("/proc/self/status", "SigIgn:\t0000000000000000\n")
     set_every_wait(0)
     scene()
   })
@@ -195,6 +196,36 @@ test "a signal kills the run in progress, gives the report so far, and then ends
       "3 pairs: 3 kept, 0 set aside for scheduling delays, 0 dropped for a failed run.\n"
     )
     expect Exec.calls.size == 7
+  })
+}
+
+// By signal(7), these are the ones that don't end a process. The rest are taken from the runtime's
+// list of what it can catch, and not from ours.
+const fatal_signals = unix.SignalKind.all.filter(
+  signal => signal.can_be_received and signal is not :chld | :cont | :tstp | :winch
+)
+
+test "any fatal signal that can be caught, at any moment, does just what SIGTERM does" (
+  which: u8,
+  moment: Millis,
+  is_repeated: Bool,
+) {
+  signal = fatal_signals[Int(which) % fatal_signals.size]
+  with_tool(() => {
+    var reports = List<Text>()
+    for sent in [:term, signal] {
+      runner = start_command("-m 2% -w 0 quick quick")
+      _ = tasks.sleep(moment * 1ms + 500us)
+      Exec.orphans.push(Orphan { pid: 77, is_running: true })
+      for _ in 0..=Int(is_repeated) { runner.signal(sent) }
+
+      expect runner.wait_for_exit(100us) == 128 + sent.number
+      expect runner.stdout().starts_with("No answer: the race was interrupted.")
+      expect Exec.orphans.is_empty()
+      reports.push(runner.stdout())
+    }
+
+    expect reports[0] == reports[1]
   })
 }
 

@@ -109,9 +109,15 @@ race 0 --margin 1000% --max-wait 100% --warm-ups 0 --timeout 1.5s 'sh suspend.sh
 expect_text '0 dropped'
 
 # A signal stops the run in progress, and still gives the report so far. A shell has its background
-# jobs ignore SIGINT and SIGQUIT, which env undoes.
+# jobs ignore SIGINT and SIGQUIT, which env undoes. The signals that are skipped are those that don't
+# end the runner, and then those that it can't catch.
 ulimit -c 0
-for signal in HUP INT QUIT TERM XCPU USR1 USR2 ALRM PROF RTMIN; do
+for number in $(seq 64); do
+  signal=$(kill -l "$number")
+  case $signal in
+    CHLD | CONT | STOP | TSTP | TTIN | TTOU | URG | WINCH | PIPE | XFSZ) continue ;;
+    KILL | ILL | TRAP | ABRT | BUS | FPE | SEGV | SYS | STKFLT | 16 | 32 | 33) continue ;;
+  esac
   : > pids
   env --default-signal "$PROGRAM" --margin 2% true 'sh messy.sh hang' > out &
   runner=$!
@@ -119,7 +125,7 @@ for signal in HUP INT QUIT TERM XCPU USR1 USR2 ALRM PROF RTMIN; do
     [ "$(wc -l < pids)" -lt 6 ] || break
     sleep 0.05
   done
-  kill -s "$signal" "$runner"
+  kill "-$number" "$runner"
   code=0
   wait "$runner" || code=$?
   [ "$code" -gt 128 ] && [ "$(kill -l "$code")" = "$signal" ] ||
