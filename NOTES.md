@@ -4,10 +4,9 @@
 - **Is it enough to warn of the unwatched work that the kernel counts?** It keeps no total for a
   subprocess whose parent ignores SIGCHLD, so rule 8 can't cover that one's work. Counting it needs
   ptrace, or a cgroup for each run, which would slow the command or need privileges.
-- **Should every fatal signal clean up?** Here only the five that ask a program to stop do, which
-  are listed below. A stray SIGUSR1 or SIGALRM ends the runner as SIGKILL would, and so does a
-  second Ctrl-C, so rule 6 doesn't cover them. Catching the others would also catch any that the
-  runner's parent had set to be ignored.
+- **Do SIGABRT and the like count as signals that can't be caught?** Here they do. A C program could
+  catch most of those that README.md lists, but Stet's runtime doesn't hand them over, so rules 6
+  and 9 don't cover them.
 
 ## Rules that must always hold
 1. A command raced against itself wins no more often than the error rate, however long the race.
@@ -21,6 +20,7 @@
 6. Nothing that a run started is still alive when the next run starts, or when the race ends.
 7. The race stops at the first pair that gives an answer, and never runs on past its budget.
 8. If most of a command's work went unwatched, the report says so.
+9. No signal that the runner can catch, short of a second Ctrl-C, leaves a run's processes alive.
 
 ## Other rules
 - A margin is a share of the faster command's time. With 0%, any consistent difference wins.
@@ -42,5 +42,5 @@
   to the other side of the margin is printed with four decimal places.
 - Children that the runner had before the race, as after a shell's `exec`, are left alone. But an
   orphan of theirs that appears during the race can't be told from a run's, and is killed.
-- After SIGINT, SIGTERM, SIGHUP, SIGQUIT or SIGXCPU, the program reports and then ends by that
-  signal, even if the report can't be written.
+- After a signal that stops the race, the program ends by that signal even if the report can't be
+  written. It waits about a minute for a reader that's stuck.

@@ -67,10 +67,14 @@ can't bring the warning.
 **A run has failed** if it's killed, exits with anything but 0, or reaches the timeout. Its pair is
 dropped, and the report says so. After every run, its process group is killed, and so is any process
 that left the group. The cleanup may run past the budget, since it gives each process 30 s to die.
-If one doesn't, the race ends with an error, and others may be left too. If the runner itself is
-ended by SIGKILL, or any signal but SIGINT, SIGTERM, SIGHUP, SIGQUIT and SIGXCPU, only the command's
-first process dies with it. After one of those five, the cleanup is cut short by a second Ctrl-C, or
-after a minute.
+If one doesn't, the race ends with an error, and others may be left too.
+
+**A signal that would end the runner** stops the run instead, be it SIGTERM, SIGUSR1, SIGALRM or any
+other that it can catch. The runner cleans up, prints the report so far, and ends by that signal. One
+that was ignored at the start stays ignored. It can't catch SIGKILL, SIGABRT, SIGBUS, SIGFPE, SIGILL,
+SIGSEGV, SIGSTKFLT, SIGSYS, SIGTRAP, or signals 32 and 33. After those, only the command's first
+process dies with it. A second Ctrl-C cuts the cleanup short, and so does a Ctrl-C that follows
+SIGTERM, SIGHUP, SIGQUIT or SIGXCPU.
 
 ## What's proved
 The proofs take the kernel's answers on trust. They don't show that the program never panics, or
@@ -109,9 +113,10 @@ that a race gets as far as an answer, which is only tested.
 
 ## What's only tested
 The rest is only tested, including the options and their defaults, which command line is run for A
-and for B and by which shell, and the report. The tests in src/ check the interval's coverage and the races on
-simulated noise, and run the whole program on a simulated machine. The scripts in test/ use real
-processes that crash, hang, leave their group three generations deep and compete for a processor,
-and they suspend the runner and send it each of the five signals.
+and for B and by which shell, that a crash in a pipeline fails its line, and the report. The tests in
+src/ check the interval's coverage and the races on simulated noise, and run the whole program on a
+simulated machine. The scripts in test/ use real processes that crash, hang, leave their group three
+generations deep, compete for a processor and end too soon to be sampled. They also suspend the
+runner, and send it each fatal signal that it can catch.
 
 The ranges of the options are checked at run time, and so is that the kernel reports its waits.

@@ -4,8 +4,10 @@ import exec
 import io
 import sockets
 import system
+import tasks
 import ./child
 import ./commands
+import ./interrupts
 import ./pauses
 import ./percent { Percent, million }
 import ./race { Ending, Race, Rules }
@@ -64,9 +66,6 @@ fn exit_code(ending: Ending) -> u8 {
   }
 }
 
-// How long the cleanup may take after a signal.
-const grace = 1m
-
 fn run(options: Options) -> u8 {
   programs = commands.parse(options.a, options.b)
   timeout = options.timeout else (options.budget / 4)
@@ -76,16 +75,23 @@ fn run(options: Options) -> u8 {
   var result = Race.new(options.rules())
 
   // The children have groups of their own, so a terminal's signals reach only this process.
-  (ending, received) = sockets.until_signal([:int, :term, :hup, :quit, :xcpu], grace, () => {
-    sockets.receive_signals([:cont], resumes => result.run(side => {
+  interrupts.stop_at_signal(() => {
+    ending = sockets.receive_signals([:cont], resumes => result.run(side => {
       pauses.run_unpaused(resumes, () => child.run(programs[Int(side)], timeout, cleaner))
     }))
-  })
 
-  // This takes effect when main returns. It comes first since the report may have no reader left.
-  if received is some(signal) { Signals.exit_with_signal(signal) }
-  io.write_stdout(report.write(result, ending, [options.a, options.b]))
-  exit_code(ending)
+    print(report.write(result, ending, [options.a, options.b]))
+    exit_code(ending)
+  })
+}
+
+// After a signal, a reader that's stuck can hold up the program's end for only a minute.
+fn print(text: Str) {
+  if tasks.is_canceled() {
+    tasks.uncanceled(1m, () => io.write_stdout(text))
+  } else {
+    io.write_stdout(text)
+  }
 }
 
 fn main() -> u8 {

@@ -273,12 +273,25 @@ test "suspending the runner, at any moments, changes nothing in the report" (
 
 // Ctrl-C also ends the reader in `fair-race … | tee log`.
 test "a signal still ends the program if nobody is left to read the report" {
+  (signal, code): (unix.SignalKind, Int) = each((:int, 130), (:usr1, 138))
   with_tool(() => {
     runner = start_command("-m 2% slow quick")
     _ = tasks.sleep(80ms)
     runner.close_output()
+    runner.signal(signal)
+    expect runner.wait_for_exit(1s) == code
+  })
+}
+
+test "a second Ctrl-C ends the program during a slow cleanup" {
+  with_tool(() => {
+    runner = start_command("-m 2% hangs hangs")
+    _ = tasks.sleep(80ms)
+    for _ in 0..3 { Exec.signal.answer_next(:done) }  // The kill has no effect.
     runner.signal(:int)
-    expect runner.wait_for_exit(1s) == 130
+    expect runner.wait_for_exit(5s) is none
+    runner.signal(:int)
+    expect runner.wait_for_exit(1ms) == 130
   })
 }
 

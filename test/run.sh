@@ -134,6 +134,11 @@ for number in $(seq 64); do
   expect_all_gone
 done
 
+# A signal that wouldn't end the runner doesn't stop the race. Each run sends it.
+for signal in CHLD URG WINCH PIPE XFSZ; do
+  race 0 --margin 1000% --max-wait 100% "kill -s $signal \$PPID" "kill -s $signal \$PPID"
+done
+
 # A signal that was ignored at the start stays ignored. Each run sends it.
 for signal in HUP USR1 RTMAX; do
   (
