@@ -23,8 +23,8 @@ fn with_tool(scene: fn()) {
   })
 }
 
-// Each run will have waited for this many microseconds. The fake numbers its children from
-// 4,000,000.
+// Each run will have waited for this many microseconds. The fake numbers the runs from
+// 4,000,001.
 fn set_every_wait(waited: Int) {
   for pid in 4_000_000..4_000_100 { write_file("/proc/{pid}/schedstat", "1 {waited * 1000} 1\n") }
 }
@@ -83,7 +83,7 @@ test "the report ends by warning of just the commands whose work was mostly unwa
 ) {
   with_tool(() => {
     write_file("/proc/55/task/55/schedstat", "{Int(early) * 1000} 0 1\n")
-    for pid in 4_000_000..4_000_016 {
+    for pid in 4_000_001..=4_000_016 {
       write_file("/proc/{pid}/schedstat", "{Int(own) * 1000} 0 1\n")
       write_file("/proc/{pid}/task/{pid}/schedstat", "{Int(own) * 400} 0 1\n")
       write_file("/proc/{pid}/task/{pid}/children", "55 ")
