@@ -28,8 +28,8 @@
   PATH alone, and doesn't read ~/.bashrc.
 - The race ends with exit code 2 once a command has failed five times without ever working. One that
   has worked is tried until the budget ends.
-- A program that can't be started, a kernel without scheduler statistics, or a process that can't be
-  killed ends the race at once, with exit code 2 and no report.
+- A program that can't be started, a kernel that doesn't give scheduler statistics or the ignored
+  signals, or a process that can't be killed ends the race at once, with exit code 2 and no report.
 - The budget doesn't cut a cleanup short, so rule 6 comes before rule 7.
 - A run that the budget or a signal cuts short is neither a timing nor a failure.
 - A run that has already ended when the runner checks the timeout isn't called hung, even if it took

@@ -5,6 +5,14 @@ import sockets { SignalQueue }
 import tasks
 import unix { SignalKind }
 
+pub data BadStatus {}
+
+pub BadStatus is Shown {
+  fn text(self) -> LogLine {
+    "this kernel doesn't list the ignored signals in /proc/self/status"
+  }
+}
+
 // The runtime cancels work for these itself, and ends the program at a second Ctrl-C.
 const requests: List<SignalKind> = [:int, :term, :hup, :quit, :xcpu]
 
@@ -37,8 +45,7 @@ fn end_by(received: SignalKind?, strays: SignalQueue) {
 
 // Unlike `until_signal`, a queue would catch a signal that our parent had set to be ignored.
 fn stray_signals() -> List<SignalKind> {
-  ignored = ignored_signals(io.read("/proc/self/status"))
-    else panic("Linux lists a process's ignored signals")
+  ignored = ignored_signals(io.read("/proc/self/status")) else fail BadStatus {}
   SignalKind.all.filter(signal => {
     signal.can_be_received
       and not requests.has(signal)

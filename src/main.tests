@@ -147,6 +147,18 @@ test "a kernel without scheduler statistics runs nothing" {
   })
 }
 
+test "a kernel that doesn't list the ignored signals runs nothing" {
+  with_tool(() => {
+    write_file("/proc/self/status", each("", "SigIgn:\n", "SigIgn:\t00\n", "SigIgn:\tnone\n"))
+    expect run_command("-m 2% slow quick") == CommandResult {
+      exit_code: 2,
+      stderr: "fair-race: this kernel doesn't list the ignored signals in /proc/self/status\n",
+    }
+
+    expect Exec.calls.is_empty()
+  })
+}
+
 test "exits with 1 when the budget runs out" {
   with_tool(() => {
     result = run_command("-m 2% --budget 160ms slow quick")
