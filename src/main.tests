@@ -295,6 +295,19 @@ test "a signal still ends the program if nobody is left to read the report" {
   })
 }
 
+test "a first Ctrl-C doesn't cut short the cleanup that another signal began" {
+  signal = each(fatal_signals.filter(other => other is not :int))
+  with_tool(() => {
+    runner = start_command("-m 2% hangs hangs")
+    _ = tasks.sleep(80ms)
+    for _ in 0..3 { Exec.signal.answer_next(:done) }  // The kill has no effect.
+    for sent in [signal, :int] {
+      runner.signal(sent)
+      expect runner.wait_for_exit(5s) is none
+    }
+  })
+}
+
 test "a second Ctrl-C ends the program during a slow cleanup" {
   with_tool(() => {
     runner = start_command("-m 2% hangs hangs")
