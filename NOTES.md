@@ -42,5 +42,5 @@
   to the other side of the margin is printed with four decimal places.
 - Children that the runner had before the race, as after a shell's `exec`, are left alone. But an
   orphan of theirs that appears during the race can't be told from a run's, and is killed.
-- After a signal that stops the race, the program ends by that signal even if the report can't be
-  written. It waits about a minute for a reader that's stuck.
+- After a signal that stops the race, the program ends by that signal even if others follow, or the
+  report can't be written. It waits about a minute for a reader that's stuck.

@@ -73,8 +73,7 @@ If one doesn't, the race ends with an error, and others may be left too.
 other that it can catch. The runner cleans up, prints the report so far, and ends by that signal. One
 that was ignored at the start stays ignored. It can't catch SIGKILL, SIGABRT, SIGBUS, SIGFPE, SIGILL,
 SIGSEGV, SIGSTKFLT, SIGSYS, SIGTRAP, or signals 32 and 33. After those, only the command's first
-process dies with it. A second Ctrl-C cuts the cleanup short, and so does a Ctrl-C that follows
-SIGTERM, SIGHUP, SIGQUIT or SIGXCPU.
+process dies with it. A second Ctrl-C cuts the cleanup short.
 
 ## What's proved
 The proofs take the kernel's answers on trust. They don't show that the program never panics, or

@@ -13,42 +13,40 @@ pub BadStatus is Shown {
   }
 }
 
-// The runtime cancels work for these itself, and ends the program at a second Ctrl-C.
-const requests: List<SignalKind> = [:int, :term, :hup, :quit, :xcpu]
-
 // These don't end a process.
 const harmless: List<SignalKind> = [:chld, :cont, :tstp, :winch]
 
 // Runs `work`, and cancels it when such a signal arrives. The program then ends by that signal once
 // main returns, even if `work` fails. Later signals are caught too, for as long as `work` takes.
 pub fn stop_at_signal<E>(work: fn() -> u8 fails E) -> u8 {
-  sockets.receive_signals(stray_signals(), strays => {
-    var stray: SignalKind? = none
+  sockets.receive_signals(signals_to_queue(), queue => {
+    var queued: SignalKind? = none
 
-    // Any time limit here could cut a cleanup short.
-    (exit_code, request) = sockets.until_signal(requests, forever, () => {
-      tasks.cancel_when_with(edit stray, work, (edit first) => { first = strays.next() })
+    // The runtime ends the program at a Ctrl-C that follows any signal in this list, so the others
+    // are queued instead. A time limit could cut a cleanup short too.
+    (exit_code, ctrl_c) = sockets.until_signal([:int], forever, () => {
+      tasks.cancel_when_with(edit queued, work, (edit first) => { first = queue.next() })
     }) catch e {
-      end_by(stray, strays)
+      end_by(queued, queue)
       fail e
     }
 
-    end_by(request else stray, strays)
+    end_by(queued else ctrl_c, queue)
     exit_code
   })
 }
 
-// A stray signal is still in the queue if it came after the work's last wait.
-fn end_by(received: SignalKind?, strays: SignalQueue) {
-  if (received else strays.next(wait: 0s)) is some(signal) { Signals.exit_with_signal(signal) }
+// A signal is still in the queue if it came after the work's last wait.
+fn end_by(received: SignalKind?, queue: SignalQueue) {
+  if (received else queue.next(wait: 0s)) is some(signal) { Signals.exit_with_signal(signal) }
 }
 
 // Unlike `until_signal`, a queue would catch a signal that our parent had set to be ignored.
-fn stray_signals() -> List<SignalKind> {
+fn signals_to_queue() -> List<SignalKind> {
   ignored = ignored_signals(io.read("/proc/self/status")) else fail BadStatus {}
   SignalKind.all.filter(signal => {
     signal.can_be_received
-      and not requests.has(signal)
+      and signal is not :int
       and not harmless.has(signal)
       and (ignored >> (signal.number - 1)) & 1 == 0
   })

@@ -18,9 +18,9 @@ test "just the signals that were ignored at the start are left uncaught" (
   ignored: List<SignalKind>,
 ) {
   start_ignoring([])
-  expected = stray_signals().filter(signal => not ignored.has(signal))
+  expected = signals_to_queue().filter(signal => not ignored.has(signal))
   start_ignoring(ignored)
-  expect stray_signals() == expected
+  expect signals_to_queue() == expected
 }
 
 test "with no signal, the work decides the exit code" {
