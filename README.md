@@ -103,6 +103,9 @@ that a race gets as far as an answer, which is only tested.
 - **Blame goes where it's due.** Each discard is counted against the run that was disturbed, or
   against neither if both were. A command is picked for blame exactly when it alone caused more than
   half of them. The printing is only tested.
+- **Unwatched work is added up fairly.** A command's totals are those of its own kept runs, and its
+  work is called mostly unwatched exactly when more than half of it was. Measuring that work, and
+  printing the warning, are only tested.
 - **Every run is cleaned up.** Only one function starts processes, each in a new group. Once one has
   started, that function can't return or fail without calling the cleanup, and it fails if the
   cleanup does. The cleanup sends SIGKILL to the command, and only returns once the kernel, asked
