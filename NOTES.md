@@ -1,12 +1,7 @@
 # Notes
 
 ## Open questions
-- **Is it enough to warn of the unwatched work that the kernel counts?** It keeps no total for a
-  subprocess whose parent ignores SIGCHLD, so rule 8 can't cover that one's work. Counting it needs
-  ptrace, or a cgroup for each run, which would slow the command or need privileges.
-- **Do SIGABRT and the like count as signals that can't be caught?** Here they do. A C program could
-  catch most of those that README.md lists, but Stet's runtime doesn't hand them over, so rules 6
-  and 9 don't cover them.
+None.
 
 ## Rules that must always hold
 1. A command raced against itself wins no more often than the error rate, however long the race.
@@ -19,8 +14,13 @@
    pipeline crashed.
 6. Nothing that a run started is still alive when the next run starts, or when the race ends.
 7. The race stops at the first pair that gives an answer, and never runs on past its budget.
-8. If most of a command's work went unwatched, the report says so.
+8. If most of a command's work, as the kernel counts it, went unwatched, the report says so.
 9. No signal that the runner can catch, short of a second Ctrl-C, leaves a run's processes alive.
+   SIGABRT and the others that README.md lists count as signals that it can't catch.
+10. No part of a step ever counts in a run's time or its waits.
+11. Where steps are given, a run only counts as a timing if it was prepared just before and passed
+    its check just after.
+12. Nothing that a step started is alive when the next step or command starts, or when the race ends.
 
 ## Other rules
 - A margin is a share of the faster command's time. With 0%, any consistent difference wins.
@@ -28,10 +28,20 @@
   PATH alone, and doesn't read ~/.bashrc.
 - The race ends with exit code 2 once a command has failed five times without ever working. One that
   has worked is tried until the budget ends.
-- A program that can't be started, a kernel that doesn't give scheduler statistics or the ignored
-  signals, or a process that can't be killed ends the race at once, with exit code 2 and no report.
+- A program or a step's shell that can't be started, a kernel that doesn't give scheduler statistics
+  or the ignored signals, or a process that can't be killed ends the race at once, with exit code 2
+  and no report.
 - The budget doesn't cut a cleanup short, so rule 6 comes before rule 7.
-- A run that the budget or a signal cuts short is neither a timing nor a failure.
+- A run that the budget or a signal cuts short, in its command or in a step, is neither a timing nor
+  a failure.
+- A run includes its steps, so by rule 5 Ctrl-Z during a step repeats the whole run. As with a
+  command, a step that crashed still fails, and one that reached the timeout doesn't.
+- When a prepare step fails, the other command's run in that pair, if it came first, still counts in
+  that command's failure line.
+- The line about a failed prepare step comes after the failure lines and their hints, and before any
+  warning. The hint about code 141 goes by the line that ended with that code, a step's or a
+  command's.
+- A blank step is refused even if both commands have their own in its place.
 - A run that has already ended when the runner checks the timeout isn't called hung, even if it took
   a little longer.
 - A run's orphans are reaped at the next sample of its waits, so a command that waits for one to go
