@@ -1,4 +1,4 @@
-// Runs a command once, times it, and leaves none of its processes behind.
+// Runs a command or a step once, times it, and leaves none of its processes behind.
 import exec
 import io
 import system
@@ -6,7 +6,7 @@ import tasks
 import unix
 import ./evidence { Elapsed }
 import ./reaper { Reaper, ends_within, processor_time }
-import ./runs { Outcome, Timing, Work }
+import ./runs { Failure, Timing, Work }
 import ./waits
 
 // `cause` is none for a file that isn't a program.
@@ -22,8 +22,16 @@ pub CannotStart is Shown {
 // A program and its arguments.
 pub type Words = List<Text> where it.size > 0
 
-// Returns none if the task was canceled, or ran out of time, before the command ended.
-pub fn run(words: Words, timeout: Duration, cleaner: Reaper) -> Outcome? {
+pub type ProcessOutcome = timed(Timing) | failed(Failure)
+
+// Returns none if the task was canceled, or ran out of time, before the command ended. `error` is
+// where its error output goes.
+pub fn run(
+  words: Words,
+  timeout: Duration,
+  cleaner: Reaper,
+  error: exec.Stdio = :discard,
+) -> ProcessOutcome? {
   // Every way out of here, once the command has started, goes through the cleanup.
   claim after exec.start(_, _) returned :started(_) { Reaper.clean_up called }
   claim if succeeds and result is some(:timed(_)) {
@@ -46,7 +54,7 @@ pub fn run(words: Words, timeout: Duration, cleaner: Reaper) -> Outcome? {
   started_at = Clock.monotonic_micros()
 
   // A `:tree` would clean up by itself, but its helper reaps the child before /proc can be read.
-  process = match exec.start(command, exec.Start { group: :new_group }) {
+  process = match exec.start(command, exec.Start { group: :new_group, error }) {
     :started(started) => started
     :not_runnable => fail CannotStart { program: words[0], cause: none }
     :failed(_) if tasks.is_canceled() => return none
@@ -154,7 +162,7 @@ fn look(
 }
 
 // `timing` is none for a process that had to be stopped.
-fn outcome(timing: Timing?, end: exec.StopResult) -> Outcome {
+fn outcome(timing: Timing?, end: exec.StopResult) -> ProcessOutcome {
   claim (result is :timed(_)) == (timing is not none and end is :exited(0))
 
   finished = timing else return :failed(:hung)

@@ -16,7 +16,7 @@ fn proc_files() -> FakeDisk {
 with Exec, Scripts = FakeExec.new(), Net = FakeStreams.new(), Process = FakeProcess.new()
 with Fs, Disk, FileInfo, FileControl = proc_files()
 
-fn run_script(script: Script) -> Outcome? {
+fn run_script(script: Script) -> ProcessOutcome? {
   Exec.register("job", script)
   run(["job"], 1s, Reaper.new())
 }

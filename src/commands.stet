@@ -1,4 +1,4 @@
-// Turns the two command lines into programs and arguments.
+// Turns the lines of the commands and their steps into programs and arguments.
 import ./child { Words }
 
 // A shell gives these no special meaning, apart from an = in the first word.
@@ -21,6 +21,11 @@ pub fn parse(a: Str, b: Str) -> [Words; 2] {
 
   if needs_bash(a, b) { return [in_bash(a), in_bash(b)] }
   if needs_shell(a) or needs_shell(b) { [in_shell(a), in_shell(b)] } else { [split(a), split(b)] }
+}
+
+// A step isn't timed, so its shell needn't match any other line's.
+pub fn parse_step(line: Str) -> Words {
+  if has_pipe(line) { in_bash(line) } else { in_shell(line) }
 }
 
 fn in_shell(line: Str) -> Words { ["/bin/sh", "-c", "--", copy line] }

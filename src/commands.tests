@@ -23,3 +23,8 @@ test "if either command has a |, both get bash with pipefail" {
   expect a == bash + [copy line] and b == bash + [copy other]
   expect parse(other, line) == [b, a]
 }
+
+test "a step always gets a shell, which is bash if its line has a |" {
+  expect parse_step("make clean") == ["/bin/sh", "-c", "--", "make clean"]
+  expect parse_step("a || b") == ["bash", "--norc", "-o", "pipefail", "-c", "--", "a || b"]
+}

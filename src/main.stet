@@ -13,6 +13,7 @@ import ./percent { Percent, million }
 import ./race { Ending, Race, Rules }
 import ./reaper { Reaper }
 import ./report
+import ./steps { Steps }
 import ./waits
 
 // No process is started without the cleanup that `child.run` promises.
@@ -35,6 +36,9 @@ data Options {
   error_rate: Percent = Percent { ppm: 50_000 },
   // how much of a run may be spent waiting for a processor
   max_wait: Percent = Percent { ppm: 50_000 },
+  check: CommandLine?,    // an untimed step after each run, which the run has to pass
+  check_a: CommandLine?,  // A's own check, in place of --check
+  check_b: CommandLine?,  // B's own check, in place of --check
 } where 0 < error_rate.ppm < million, "--error-rate has to be above 0% and below 100%"
 
 Options is cli.Cli {
@@ -45,7 +49,10 @@ Options is cli.Cli {
   timeout as "-t --timeout TIME",
   warm_ups as "-w --warm-ups N",
   error_rate as "-e --error-rate PERCENT",
-  max_wait as "--max-wait PERCENT"
+  max_wait as "--max-wait PERCENT",
+  check as "--check LINE",
+  check_a as "--check-a LINE",
+  check_b as "--check-b LINE"
 }
 
 fn Options.rules(self) -> Rules {
@@ -58,6 +65,11 @@ fn Options.rules(self) -> Rules {
   }
 }
 
+// A's and B's.
+fn Options.steps(self) -> [Steps; 2] {
+  [Steps { check: @check_a else @check }, Steps { check: @check_b else @check }]
+}
+
 fn exit_code(ending: Ending) -> u8 {
   match ending {
     :answered(_) => 0
@@ -68,6 +80,7 @@ fn exit_code(ending: Ending) -> u8 {
 
 fn run(options: Options) -> u8 {
   programs = commands.parse(options.a, options.b)
+  steps_by_side = options.steps()
   timeout = options.timeout else (options.budget / 4)
   waits.check_available()
   cleaner = Reaper.new()
@@ -77,10 +90,12 @@ fn run(options: Options) -> u8 {
   // The children have groups of their own, so a terminal's signals reach only this process.
   interrupts.stop_at_signal(() => {
     ending = sockets.receive_signals([:cont], resumes => result.run(side => {
-      pauses.run_unpaused(resumes, () => child.run(programs[Int(side)], timeout, cleaner))
+      pauses.run_unpaused(resumes, () => {
+        steps.run(programs[Int(side)], steps_by_side[Int(side)], timeout, cleaner)
+      })
     }))
 
-    print(report.write(result, ending, [options.a, options.b]))
+    print(report.write(result, ending, [options.a, options.b], steps_by_side))
     exit_code(ending)
   })
 }

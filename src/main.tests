@@ -332,11 +332,46 @@ test "a bad command line runs nothing" {
       "-m 2% -b 0s slow quick",
       "-m 2% -t 0s slow quick",
       "-m 2% -w -1 slow quick",
+      "-m 2% --check ' ' slow quick",
+      "-m 2% --check-a '' slow quick",
+      "-m 2% --check-b ' ' slow quick",
     ] {
       expect run_command(arguments).exit_code == 2
     }
 
     expect run_command("-m 2 slow quick").stderr.contains("--margin has to be a percentage")
     expect Exec.calls.is_empty()
+  })
+}
+
+fn register_step(line: Text, script: Script) { Exec.register("/bin/sh", script, [line]) }
+
+test "a check that fails once drops that one pair, and the race goes on" {
+  with_tool(() => {
+    for code in [0, 0, 0, 0, 1] { Exec.register_once("/bin/sh", Script { code }) }
+    register_step("verify", Script { steps: [:sleep(100ms)] })
+    expect run_command("-m 2% --check-b verify slow quick") == CommandResult {
+      stdout: """
+        B is faster, by more than 2%.
+        Typically, A takes 50.00% longer than B (95% interval: +50.00% to +50.00%).
+
+              median       mean    slowest  command
+        A  15.000 ms  15.000 ms  15.000 ms  slow
+        B  10.000 ms  10.000 ms  10.000 ms  quick
+
+        9 pairs: 8 kept, 0 set aside for scheduling delays, 1 dropped for a failed run.
+        B failed in 1 of 12 runs, warm-ups included. The last to fail didn't pass its check, which exited with code 1.
+
+        """,
+    }
+  })
+}
+
+test "a disturbed run is checked too, and its failed check isn't called a discard" {
+  with_tool(() => {
+    set_every_wait(9000)
+    register_step("verify", Script { code: 1 })
+    expect run_command("-m 2% -w 0 --check-a verify slow quick").stdout
+      .contains("5 pairs: 0 kept, 0 set aside for scheduling delays, 5 dropped for a failed run.")
   })
 }

@@ -9,9 +9,15 @@ import ./runs { Outcome }
 pub fn run_unpaused<E>(resumes: SignalQueue, run_once: fn() -> Outcome? fails E) -> Outcome? {
   loop {
     outcome = try run_once()
+    if not was_resumed(resumes) or is_crash(outcome) { return outcome }
+  }
+}
 
-    // A crash owes nothing to the clock, so it always stands.
-    if not was_resumed(resumes) or outcome is :failed(:exited(_) | :killed(_)) { return outcome }
+// A crash owes nothing to the clock, so it always stands.
+fn is_crash(outcome: Outcome) -> Bool {
+  match outcome {
+    :timed(_) => false
+    :failed(failure) | :failed_check(failure) => failure is not :hung
   }
 }
 

@@ -1,5 +1,5 @@
 import sockets { FakeSignals, Signals }
-import ./runs { Timing }
+import ./runs { Failure, Timing }
 
 with Signals = FakeSignals.new()
 
@@ -22,11 +22,12 @@ fn run_with_pause(first: Outcome, time_left: Duration = 1m) -> Outcome? {
 }
 
 test "a paused run is repeated if it was timed or called hung" {
-  expect run_with_pause(each(timed, :failed(:hung))) == repeated
+  expect run_with_pause(each(timed, :failed(:hung), :failed_check(:hung))) == repeated
 }
 
 test "a pause doesn't hide a crash" {
-  crash: Outcome = each(:failed(:exited(3)), :failed(:killed(11)))
+  failure: Failure = each(:exited(3), :killed(11))
+  crash: Outcome = each(:failed(failure), :failed_check(failure))
   expect run_with_pause(crash) == crash
 }
 

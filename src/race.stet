@@ -15,14 +15,20 @@ pub data Rules {
 }
 
 // How a command's runs have ended, warm-ups included.
-pub data Health { finished: Size = 0, failed: Size = 0, last_failure: Failure? = none }
+pub data Health {
+  finished: Size = 0,
+  failed: Size = 0,
+  last_failure: Failure? = none,
+  was_check: Bool = false,  // whether that failure was the check's, and not the command's
+}
 
 fn Health.note(edit self, outcome: Outcome) {
   match outcome {
     :timed(_) => @finished += 1
-    :failed(failure) => {
+    :failed(failure) | :failed_check(failure) => {
       @failed += 1
       @last_failure = failure
+      @was_check = outcome is :failed_check(_)
     }
   }
 }

@@ -118,9 +118,9 @@ test "a quick crash doesn't make a command look fast" {
 
 test "gives up on a command that has never worked" {
   culprit = each(Side.all)
+  failure: Outcome = each(:failed(:exited(1)), :failed_check(:exited(1)))
   var race = Race.new(usual)
-  expect race.run(side => if side == culprit { :failed(:exited(1)) } else { run_for(1000) })
-    == :broken(culprit)
+  expect race.run(side => if side == culprit { failure } else { run_for(1000) }) == :broken(culprit)
   expect race.health(culprit).failed == 5
 }
 

@@ -4,11 +4,13 @@ import unicode
 import ./commands { has_pipe }
 import ./evidence { Elapsed, Estimate, Side, Verdict, gap, median }
 import ./percent { Percent, million }
-import ./race { Ending, Race }
+import ./race { Ending, Health, Race }
+import ./runs { Failure }
+import ./steps { Steps }
 import ./tally { Tally }
 
-// `commands` are A's and B's, as the user wrote them.
-pub fn write(result: Race, ending: Ending, commands: [Text; 2]) -> Text {
+// `commands` and `steps` are A's and B's, as the user wrote them.
+pub fn write(result: Race, ending: Ending, commands: [Text; 2], steps: [Steps; 2]) -> Text {
   var lines: List<Text> = [
     headline(ending, result.rules.margin),
     estimate_line(result),
@@ -19,10 +21,11 @@ pub fn write(result: Race, ending: Ending, commands: [Text; 2]) -> Text {
   ]
   if result.tally.discards.culprit() is some(side) { lines.push(blame_line(result.tally, side)) }
   for side in Side.all {
-    if failure_line(result, side) is some(line) { lines.push(line) }
-    if has_pipe(commands[Int(side)]) and result.health(side).last_failure == :exited(141) {
-      lines.push(broken_pipe_line)
-    }
+    health = result.health(side)
+    failure = health.last_failure else continue
+    lines.push(failure_line(side, health, failure))
+    failed_line: Text? = if health.was_check { steps[Int(side)].check } else { commands[Int(side)] }
+    if is_broken_pipe(failed_line, failure) { lines.push(broken_pipe_line) }
   }
 
   if ending is :answered(verdict) and average_line(result, verdict) is some(line) {
@@ -177,12 +180,16 @@ fn blame_line(books: Tally, side: Side) -> Text {
     + "the pairs that were kept may flatter it. To keep more of them, raise --max-wait."
 }
 
-fn failure_line(result: Race, side: Side) -> Text? {
-  health = result.health(side)
-  failure = try health.last_failure
+fn failure_line(side: Side, health: Health, failure: Failure) -> Text {
   share =
     "{health.failed.with_commas()} of {(health.failed + health.finished).with_noun("run", "runs")}"
-  "{side.label} failed in {share}, warm-ups included. The last to fail {failure}."
+  how: Text = if health.was_check { "didn't pass its check, which {failure}" } else { "{failure}" }
+  "{side.label} failed in {share}, warm-ups included. The last to fail {how}."
+}
+
+// `line` is the command or the step that ended with `failure`.
+fn is_broken_pipe(line: Text?, failure: Failure) -> Bool {
+  failure == :exited(141) and line is some(text) and has_pipe(text)
 }
 
 const broken_pipe_line =

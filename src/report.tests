@@ -8,6 +8,7 @@ fn report_on(
   pairs: [(Outcome, Outcome)],
   margin: Size = 20_000,
   lines: [Text; 2] = ["./old", "./new --fast"],
+  steps: [Steps; 2] = [Steps {}, Steps {}],
 ) -> Text {
   var runs_so_far = 0
   var result = Race.new(Rules {
@@ -24,7 +25,7 @@ fn report_on(
     if side is :a { a } else { b }
   })
 
-  write(result, ending, lines)
+  write(result, ending, lines, steps)
 }
 
 test "a winner" {
@@ -145,6 +146,31 @@ test "a broken pipe is explained just after the failure of a line that has a |, 
       expected += "Code 141 usually means a broken pipe. "
         + "To allow that, begin the line with \"set +o pipefail;\".\n"
     }
+  }
+
+  expect text.ends_with(expected)
+}
+
+const pipe_hint =
+  "Code 141 usually means a broken pipe. To allow that, begin the line with \"set +o pipefail;\".\n"
+
+test "the failure line and its hint go by the last to fail, be it the command or its check" {
+  (command, check): (Text, Text) = (each("yes | head", "new"), each("yes | head", "cmp a b"))
+  (code, was_check) = (each(141, 1), each(false, true))
+  earlier: Outcome = each(:failed(:exited(141)), :failed_check(:exited(141)))
+  last: Outcome = if was_check { :failed_check(:exited(code)) } else { :failed(:exited(code)) }
+  text = report_on(
+    [(took(1000), earlier), (took(1000), last), (took(1000), took(1000))],
+    lines: ["a | b", command],
+    steps: [Steps { check: "c | d" }, Steps { check }],
+  )
+
+  var expected = "2 dropped for a failed run.\n"
+    + "B failed in 2 of 3 runs, warm-ups included. The last to fail "
+  if was_check { expected += "didn't pass its check, which " }
+  expected += "exited with code {code}.\n"
+  if code == 141 and (if was_check { check } else { command }) == "yes | head" {
+    expected += pipe_hint
   }
 
   expect text.ends_with(expected)

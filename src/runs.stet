@@ -36,7 +36,10 @@ pub Failure is Shown {
 }
 
 // A failure has no time in it, so none can be counted by mistake.
-pub type Outcome = timed(Timing) | failed(Failure)
+pub type Outcome =
+  | timed(Timing)
+  | failed(Failure)        // the command failed
+  | failed_check(Failure)  // the command worked, and its check failed
 
 // Starting a process costs about this much waiting, in microseconds, even on an idle machine.
 const unavoidable_wait = 200

@@ -1,0 +1,61 @@
+#!/bin/sh
+# Races real commands that have steps before and after them.
+set -eu
+
+# Runs a race, saves what it prints in the files out and errors, and checks its exit code.
+race() {
+  expected_code=$1
+  shift
+  raced=$*
+  code=0
+  "$PROGRAM" "$@" > out 2> errors || code=$?
+  [ "$code" = "$expected_code" ] || stop "expected exit code $expected_code, but got $code"
+}
+
+expect_text() { grep -qF -- "$1" out || stop "expected '$1'"; }
+
+stop() {
+  echo "$raced: $1. The report was:"
+  cat out errors
+  exit 1
+}
+
+# Checks the whole report of a race that kept no pair. The arguments are why there's no answer, the
+# two commands, the number of pairs, and then any further lines.
+expect_no_answer() {
+  {
+    echo "No answer: $1."
+    echo "There's no estimate, since no pair was kept."
+    echo
+    echo '   median  mean  slowest  command'
+    echo "A       -     -        -  $2"
+    echo "B       -     -        -  $3"
+    echo
+    echo "$4 pairs: 0 kept, 0 set aside for scheduling delays, $4 dropped for a failed run."
+    shift 4
+    for line; do echo "$line"; done
+  } > expected
+  diff expected out || stop 'expected another report'
+}
+
+always='failed in 5 of 5 runs, warm-ups included. The last to fail'
+hint='Code 141 usually means a broken pipe. To allow that, begin the line with "set +o pipefail;".'
+
+echo 42 > want
+race 2 -m 5% --check 'cmp got want' 'echo 42 > got' 'echo 41 > got'
+expect_no_answer 'B failed every time' 'echo 42 > got' 'echo 41 > got' 2 \
+  "B $always didn't pass its check, which exited with code 1."
+
+# One step's | changes the shell of no other line.
+race 2 -m 5% -w 0 --check 'test $0 = /bin/sh' --check-b 'yes | head -n 1' 'test $0 = /bin/sh' true
+expect_no_answer 'B failed every time' 'test $0 = /bin/sh' true 5 \
+  "B $always didn't pass its check, which exited with code 141." "$hint"
+
+race 1 -m 5% -w 0 -b 1s -t 20s --check 'sleep 15' true true
+expect_no_answer 'the time budget ran out' true true 0
+
+# A step can't read our input, or write in the report, but its errors are ours.
+echo input | race 2 -m 5% --check-a 'cat >> seen; echo unseen; echo wrong >&2; false' true true
+[ ! -s seen ] || stop "a step read our input"
+! grep -q unseen out errors || stop "a step's output was shown"
+[ "$(grep -cx wrong errors)" = 5 ] || stop "a step's errors weren't shown"
