@@ -1,7 +1,12 @@
 # Notes
 
 ## Open questions
-None.
+- **Should a line that begins with `exit` get a shell?** Here it does. The ticket for steps has a
+  case that races `exit 3` against `true`, and expects code 3. But those are plain words, which were
+  refused with "can't run exit", and the ticket also says that a step never changes how a command is
+  run, and that a race with no steps is unchanged. All three can't hold, so `exit` now calls for a
+  shell, with or without steps. A shell's other words, such as `cd` and `exec`, still don't. If the
+  case was a slip for `exit 3;`, take `exit` out of `needs_shell` in src/commands.stet.
 
 ## Rules that must always hold
 1. A command raced against itself wins no more often than the error rate, however long the race.

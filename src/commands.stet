@@ -4,8 +4,10 @@ import ./child { Words }
 // A shell gives these no special meaning, apart from an = in the first word.
 const plain = ascii_set_where(c => c.is_letter() or c.is_digit() or " _-+./,:@%=".bytes.has(c))
 
+// Only a shell can run `exit`, since it isn't a program.
 fn needs_shell(line: Str) -> Bool {
-  line.bytes.skip(0, plain) < line.size or line.trim().cut(' ').0.contains("=")
+  first_word = line.trim().cut(' ').0
+  line.bytes.skip(0, plain) < line.size or first_word.contains("=") or first_word == "exit"
 }
 
 // Even a | that's quoted, or is part of ||, counts.

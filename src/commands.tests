@@ -10,6 +10,11 @@ test "if either command needs a shell, both get one" {
   expect parse("new", line) == [b, a]
 }
 
+test "a line gets a shell if its first word is exit, and not for a word that's only like it" {
+  expect parse(each("exit", " exit 3"), "new")[1] == ["/bin/sh", "-c", "--", "new"]
+  expect parse(each("exits 3", "./exit", "old exit"), "new")[1] == ["new"]
+}
+
 test "each character that's special to a shell gets one" {
   special = each("&;<>()$`\\\"'*?[#~!\{\t\n".char_list())
   expect parse("a {special}b", "new")[0][0] == "/bin/sh"

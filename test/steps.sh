@@ -46,6 +46,12 @@ race 2 -m 5% --check 'cmp got want' 'echo 42 > got' 'echo 41 > got'
 expect_no_answer 'B failed every time' 'echo 42 > got' 'echo 41 > got' 2 \
   "B $always didn't pass its check, which exited with code 1."
 
+# A command that failed isn't checked.
+race 2 -m 5% -w 0 --check 'kill -KILL $$' 'exit 3' true
+expect_no_answer 'A failed every time' 'exit 3' true 5 \
+  "A $always exited with code 3." \
+  "B $always didn't pass its check, which was killed by SIGKILL."
+
 # One step's | changes the shell of no other line.
 race 2 -m 5% -w 0 --check 'test $0 = /bin/sh' --check-b 'yes | head -n 1' 'test $0 = /bin/sh' true
 expect_no_answer 'B failed every time' 'test $0 = /bin/sh' true 5 \
