@@ -36,9 +36,12 @@ data Options {
   error_rate: Percent = Percent { ppm: 50_000 },
   // how much of a run may be spent waiting for a processor
   max_wait: Percent = Percent { ppm: 50_000 },
-  check: CommandLine?,    // an untimed step after each run, which the run has to pass
-  check_a: CommandLine?,  // A's own check, in place of --check
-  check_b: CommandLine?,  // B's own check, in place of --check
+  prepare: CommandLine?,    // an untimed step before each run, such as 'make clean'
+  prepare_a: CommandLine?,  // A's own step, in place of --prepare
+  prepare_b: CommandLine?,  // B's own step, in place of --prepare
+  check: CommandLine?,      // an untimed step after each run, which the run has to pass
+  check_a: CommandLine?,    // A's own check, in place of --check
+  check_b: CommandLine?,    // B's own check, in place of --check
 } where 0 < error_rate.ppm < million, "--error-rate has to be above 0% and below 100%"
 
 Options is cli.Cli {
@@ -50,6 +53,9 @@ Options is cli.Cli {
   warm_ups as "-w --warm-ups N",
   error_rate as "-e --error-rate PERCENT",
   max_wait as "--max-wait PERCENT",
+  prepare as "--prepare LINE",
+  prepare_a as "--prepare-a LINE",
+  prepare_b as "--prepare-b LINE",
   check as "--check LINE",
   check_a as "--check-a LINE",
   check_b as "--check-b LINE"
@@ -67,14 +73,17 @@ fn Options.rules(self) -> Rules {
 
 // A's and B's.
 fn Options.steps(self) -> [Steps; 2] {
-  [Steps { check: @check_a else @check }, Steps { check: @check_b else @check }]
+  [
+    Steps { prepare: @prepare_a else @prepare, check: @check_a else @check },
+    Steps { prepare: @prepare_b else @prepare, check: @check_b else @check },
+  ]
 }
 
 fn exit_code(ending: Ending) -> u8 {
   match ending {
     :answered(_) => 0
     :out_of_time | :interrupted => 1
-    :broken(_) => 2
+    :broken(_) | :unprepared(_) => 2
   }
 }
 

@@ -332,6 +332,10 @@ test "a bad command line runs nothing" {
       "-m 2% -b 0s slow quick",
       "-m 2% -t 0s slow quick",
       "-m 2% -w -1 slow quick",
+      "-m 2% --prepare ' ' slow quick",
+      "-m 2% --prepare-a '' slow quick",
+      "-m 2% --prepare-b ' ' slow quick",
+      "-m 2% --prepare ' ' --prepare-a x --prepare-b y slow quick",
       "-m 2% --check ' ' slow quick",
       "-m 2% --check-a '' slow quick",
       "-m 2% --check-b ' ' slow quick",
@@ -373,5 +377,49 @@ test "a disturbed run is checked too, and its failed check isn't called a discar
     register_step("verify", Script { code: 1 })
     expect run_command("-m 2% -w 0 --check-a verify slow quick").stdout
       .contains("5 pairs: 0 kept, 0 set aside for scheduling delays, 5 dropped for a failed run.")
+  })
+}
+
+// Which of the shared option, A's and B's are given.
+type Given { for_both: Bool, for_a: Bool, for_b: Bool }
+
+// Each step's line is the name of its option.
+fn Given.options(self, kind: Str) -> Text {
+  var options = ""
+  for (is_given, suffix) in [(@for_both, ""), (@for_a, "-a"), (@for_b, "-b")] {
+    if is_given { options += " --{kind}{suffix} {kind}{suffix}" }
+  }
+
+  options
+}
+
+fn Given.starts(self, kind: Str, is_a: Bool) -> List<List<Text>> {
+  if is_a and @for_a { return [["/bin/sh", "-c", "--", "{kind}-a"]] }
+  if not is_a and @for_b { return [["/bin/sh", "-c", "--", "{kind}-b"]] }
+  if @for_both { [["/bin/sh", "-c", "--", "{kind}"]] } else { [] }
+}
+
+test "with any mix of options, every run has just its own steps around it, and the same report" (
+  prepare: Given,
+  check: Given,
+  length: Millis,
+) {
+  with_tool(() => {
+    Exec.register("/bin/sh", Script {
+      steps: [:sleep(length * 1ms)],
+      resource_usage: (90_000, 0, none),  // This would bring the warning, if it counted.
+    })
+
+    options = prepare.options("prepare") + check.options("check")
+    result = run_command("-m 2% -w 1 -t 61ms {options} slow quick")
+    starts = copy Exec.calls
+    var expected = List<List<Text>>()
+    for command in starts.filter(words => words[0] != "/bin/sh") {
+      is_a = command == ["slow"]
+      expected += prepare.starts("prepare", is_a) + [copy command] + check.starts("check", is_a)
+    }
+
+    expect starts == expected
+    expect result == run_command("-m 2% -w 1 -t 61ms slow quick") and result.exit_code == 0
   })
 }

@@ -17,7 +17,7 @@ pub fn run_unpaused<E>(resumes: SignalQueue, run_once: fn() -> Outcome? fails E)
 fn is_crash(outcome: Outcome) -> Bool {
   match outcome {
     :timed(_) => false
-    :failed(failure) | :failed_check(failure) => failure is not :hung
+    :failed(failure) | :failed_check(failure) | :unprepared(failure) => failure is not :hung
   }
 }
 

@@ -22,12 +22,13 @@ fn run_with_pause(first: Outcome, time_left: Duration = 1m) -> Outcome? {
 }
 
 test "a paused run is repeated if it was timed or called hung" {
-  expect run_with_pause(each(timed, :failed(:hung), :failed_check(:hung))) == repeated
+  expect run_with_pause(each(timed, :failed(:hung), :failed_check(:hung), :unprepared(:hung)))
+    == repeated
 }
 
 test "a pause doesn't hide a crash" {
   failure: Failure = each(:exited(3), :killed(11))
-  crash: Outcome = each(:failed(failure), :failed_check(failure))
+  crash: Outcome = each(:failed(failure), :failed_check(failure), :unprepared(failure))
   expect run_with_pause(crash) == crash
 }
 

@@ -30,6 +30,7 @@ fn Health.note(edit self, outcome: Outcome) {
       @last_failure = failure
       @was_check = outcome is :failed_check(_)
     }
+    :unprepared(_) => {}  // The command wasn't run.
   }
 }
 
@@ -38,7 +39,14 @@ const tries_to_work = 5
 
 fn Health.is_broken(self) -> Bool { @finished == 0 and @failed >= tries_to_work }
 
-pub type Ending = answered(Verdict) | out_of_time | interrupted | broken(Side)
+pub data Unprepared { side: Side, failure: Failure }
+
+pub type Ending =
+  | answered(Verdict)
+  | out_of_time
+  | interrupted
+  | broken(Side)
+  | unprepared(Unprepared)
 
 pub type Race {
   pub readonly rules: Rules,
@@ -65,7 +73,10 @@ pub fn Race.run<E>(edit self, run_once: fn(Side) -> Outcome? fails E) -> Ending 
   claim if succeeds and old @verdict() is none and result is not :answered(_) { @verdict() is none }
   claim before Race.run_pair(race, _) { old @verdict() is not none or race.verdict() is none }
 
-  ending = tasks.limit_waits(@rules.budget, () => @run_pairs(run_once))
+  ending = tasks.limit_waits(@rules.budget, () => @run_pairs(run_once)) catch Unprepared(cause) {
+    return :unprepared(cause)
+  }
+
   ending else if tasks.is_canceled() { :interrupted } else { :out_of_time }
 }
 
@@ -123,6 +134,9 @@ fn Race.run_side<E>(edit self, side: Side, run_once: fn(Side) -> Outcome? fails 
   outcome = try run_once(side)
   edit health = if side is :a { @health_a } else { @health_b }
   health.note(outcome)
+
+  // Any later run would start from an unknown state.
+  if outcome is :unprepared(failure) { fail Unprepared { side, failure } }
   outcome
 }
 

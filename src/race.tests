@@ -124,6 +124,22 @@ test "gives up on a command that has never worked" {
   expect race.health(culprit).failed == 5
 }
 
+test "a failed prepare step ends the race at once, and neither its run nor its pair is counted" {
+  earlier_runs = each(0..22)
+  var race = Race.new(usual), order = List<Side>()
+  ending = race.run(side => {
+    order.push(side)
+    if order.size > earlier_runs { :unprepared(:exited(3)) } else { run_for(1000) }
+  })
+
+  expect order.size == earlier_runs + 1
+  expect ending == :unprepared(Unprepared { side: order[earlier_runs], failure: :exited(3) })
+  expect race.tally.pairs() == max(earlier_runs / 2 - 3, 0)
+  for side in Side.all {
+    expect race.health(side) == Health { finished: order[..earlier_runs].count(ran => ran == side) }
+  }
+}
+
 test "a command that has worked once is tried until the budget ends" {
   culprit = each(Side.all)
   var race = Race.new(usual), has_worked = false

@@ -28,6 +28,13 @@ pub fn write(result: Race, ending: Ending, commands: [Text; 2], steps: [Steps; 2
     if is_broken_pipe(failed_line, failure) { lines.push(broken_pipe_line) }
   }
 
+  if ending is :unprepared(cause) {
+    lines.push("The step to prepare {cause.side.label} {cause.failure}.")
+    if is_broken_pipe(steps[Int(cause.side)].prepare, cause.failure) {
+      lines.push(broken_pipe_line)
+    }
+  }
+
   if ending is :answered(verdict) and average_line(result, verdict) is some(line) {
     lines.push(line)
   }
@@ -46,6 +53,7 @@ fn headline(ending: Ending, margin: Percent) -> Text {
     :out_of_time => "No answer: the time budget ran out."
     :interrupted => "No answer: the race was interrupted."
     :broken(side) => "No answer: {side.label} failed every time."
+    :unprepared(cause) => "No answer: {cause.side.label} could not be prepared."
   }
 }
 

@@ -176,6 +176,31 @@ test "the failure line and its hint go by the last to fail, be it the command or
   expect text.ends_with(expected)
 }
 
+test "a failed prepare step comes after the failures and before the warning, with its own hint" {
+  (command, prepare): (Text, Text) = (each("yes | head", "new"), each("yes | head", "make clean"))
+  code = each(141, 3)
+  text = report_on(
+    [
+      (worked(9, 9), took(1000)),
+      (:failed(:exited(141)), :failed(:hung)),
+      (took(1000), :unprepared(:exited(code))),
+    ],
+    lines: ["a | b", command],
+    steps: [Steps { prepare: "c | d" }, Steps { prepare, check: "e | f" }],
+  )
+
+  expect text.starts_with("No answer: B could not be prepared.\nTypically, ")
+  expect text.contains("2 pairs: 1 kept, 0 set aside for scheduling delays, 1 dropped")
+  expect text.contains(
+    "The last to fail exited with code 141.\n{pipe_hint}"
+      + "B failed in 1 of 2 runs, warm-ups included. "
+      + "The last to fail was still running at the timeout.\n"
+      + "The step to prepare B exited with code {code}.\n"
+      + (if code == 141 and prepare == "yes | head" { pipe_hint } else { "" })
+      + "Most of A's work"
+  )
+}
+
 test "a winner that's slower on average isn't passed off as simply faster" {
   text = report_on(List.filled_by(50, i => (took(2000), took(if i == 0 { 37_000 } else { 1000 }))))
   expect text.starts_with("B is faster")

@@ -40,6 +40,7 @@ pub type Outcome =
   | timed(Timing)
   | failed(Failure)        // the command failed
   | failed_check(Failure)  // the command worked, and its check failed
+  | unprepared(Failure)    // the prepare step failed, so the command wasn't run
 
 // Starting a process costs about this much waiting, in microseconds, even on an idle machine.
 const unavoidable_wait = 200

@@ -5,10 +5,14 @@ import ./reaper { Reaper }
 import ./runs { Outcome }
 
 // One command's steps, as the user wrote them.
-pub data Steps { check: Text? = none }
+pub data Steps { prepare: Text? = none, check: Text? = none }
 
 // Returns none if the command or a step was cut short.
 pub fn run(command: Words, steps: Steps, timeout: Duration, cleaner: Reaper) -> Outcome? {
+  if steps.prepare is some(line) and (try run_step(line, timeout, cleaner)) is :failed(failure) {
+    return :unprepared(failure)
+  }
+
   timing = match try child.run(command, timeout, cleaner) {
     :timed(finished) => finished
     :failed(failure) => return :failed(failure)

@@ -65,3 +65,30 @@ echo input | race 2 -m 5% --check-a 'cat >> seen; echo unseen; echo wrong >&2; f
 [ ! -s seen ] || stop "a step read our input"
 ! grep -q unseen out errors || stop "a step's output was shown"
 [ "$(grep -cx wrong errors)" = 5 ] || stop "a step's errors weren't shown"
+
+# Each warm-up is prepared too, by the command's own step if it has one.
+race 2 -m 5% --prepare 'echo >> a.log' --prepare-b 'echo >> b.log; echo >> b.log' \
+  'exit $(wc -l < a.log)' 'exit $(wc -l < b.log)'
+expect_no_answer 'A failed every time' 'exit $(wc -l < a.log)' 'exit $(wc -l < b.log)' 2 \
+  "A $always exited with code 5." "B $always exited with code 10."
+
+race 2 -m 5% --prepare-b 'echo unwritable >&2; echo unseen; exit 3' true false
+expect_no_answer 'B could not be prepared' true false 0 'The step to prepare B exited with code 3.'
+[ "$(cat errors)" = unwritable ] || stop "expected just the step's errors"
+
+race 2 -m 5% -t 1s --prepare-a 'sleep 30' true true
+expect_no_answer 'A could not be prepared' true true 0 \
+  'The step to prepare A was still running at the timeout.'
+
+race 2 -m 5% --prepare-a 'yes | head -n 1' true true
+expect_no_answer 'A could not be prepared' true true 0 \
+  'The step to prepare A exited with code 141.' "$hint"
+
+# A step can't leave a server running.
+cat > gone.sh <<'END'
+read pid < pid || exit 7
+if kill -0 $pid; then exit 8; fi
+exit 6
+END
+race 2 -m 5% -w 0 --prepare-b 'setsid sleep 30 & echo $! > pid' true 'sh gone.sh'
+expect_no_answer 'B failed every time' true 'sh gone.sh' 5 "B $always exited with code 6."
