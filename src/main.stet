@@ -79,6 +79,10 @@ fn Options.steps(self) -> [Steps; 2] {
   ]
 }
 
+fn Options.needs_bash(self) -> Bool {
+  commands.needs_bash(@a, @b) or @steps().any(own => own.needs_bash())
+}
+
 fn exit_code(ending: Ending) -> u8 {
   match ending {
     :answered(_) => 0
@@ -121,7 +125,7 @@ fn print(text: Str) {
 fn main() -> u8 {
   options = cli.read<Options>("fair-race") catch e { return cli.report(e) }
   run(options) catch e {
-    is_bash_missing = e is child.CannotStart(_) and commands.needs_bash(options.a, options.b)
+    is_bash_missing = e is child.CannotStart { program: "bash", .. } and options.needs_bash()
     context = if is_bash_missing { "a race with a | needs bash, for its pipefail: " } else { "" }
     io.report(2, "fair-race: {system.unquoted_line("{context}{e}")}")
   }

@@ -423,3 +423,20 @@ test "with any mix of options, every run has just its own steps around it, and t
     expect result == run_command("-m 2% -w 1 -t 61ms slow quick") and result.exit_code == 0
   })
 }
+
+test "without bash, a step with a | says that it needs it, but isn't blamed for a command's typo" {
+  option = each("--prepare", "--prepare-a", "--prepare-b", "--check", "--check-a", "--check-b")
+  with_tool(() => {
+    expect run_command("-m 2% {option} 'quick | slow' slow quick") == CommandResult {
+      exit_code: 2,
+      stderr: "fair-race: a race with a | needs bash, for its pipefail: "
+        + "can't run bash: no such file or folder\n",
+    }
+
+    Exec.register("bash", Script {})
+    expect run_command("-m 2% {option} 'quick | slow' quick typo") == CommandResult {
+      exit_code: 2,
+      stderr: "fair-race: can't run typo: no such file or folder\n",
+    }
+  })
+}

@@ -7,6 +7,10 @@ import ./runs { Outcome }
 // One command's steps, as the user wrote them.
 pub data Steps { prepare: Text? = none, check: Text? = none }
 
+pub fn Steps.needs_bash(self) -> Bool {
+  [@prepare, @check].any(step => step is some(line) and commands.has_pipe(line))
+}
+
 // Returns none if the command or a step was cut short.
 pub fn run(command: Words, steps: Steps, timeout: Duration, cleaner: Reaper) -> Outcome? {
   if steps.prepare is some(line) and (try run_step(line, timeout, cleaner)) is :failed(failure) {
