@@ -26,7 +26,7 @@ fn with_tool(scene: fn()) {
 // Each run will have waited for this many microseconds. The fake numbers the runs from
 // 4,000,001.
 fn set_every_wait(waited: Int) {
-  for pid in 4_000_000..4_000_100 { write_file("/proc/{pid}/schedstat", "1 {waited * 1000} 1\n") }
+  for pid in 4_000_000..4_000_120 { write_file("/proc/{pid}/schedstat", "1 {waited * 1000} 1\n") }
 }
 
 test "names the faster command" {
@@ -437,6 +437,59 @@ test "without bash, a step with a | says that it needs it, but isn't blamed for 
     expect run_command("-m 2% {option} 'quick | slow' quick typo") == CommandResult {
       exit_code: 2,
       stderr: "fair-race: can't run typo: no such file or folder\n",
+    }
+  })
+}
+
+test "each step has the whole timeout to itself, and is hung just after it" {
+  (option, ending) = each(
+    ("--prepare-b", "The step to prepare B was still running at the timeout.\n"),
+    ("--check-b", "didn't pass its check, which was still running at the timeout.\n"),
+  )
+  with_tool(() => {
+    register_step("in-time", Script { steps: [:sleep(15ms)] })
+    register_step("too-late", Script { steps: [:sleep(17ms)] })
+    arguments = "-m 2% -t 16ms --prepare in-time --check in-time slow quick"
+    expect run_command(arguments).stdout.ends_with(" 0 dropped for a failed run.\n")
+    expect run_command("{option} too-late {arguments}").stdout.ends_with(ending)
+  })
+}
+
+// A pair takes 36 ms, in six parts of 6 ms. The cut comes at an odd time, so it's inside a part.
+test "a run that the budget or a signal cuts short, in any part, is neither timed nor failed" (
+  moment: Millis,
+  is_signaled: Bool,
+) {
+  with_tool(() => {
+    for program in ["/bin/sh", "job"] { Exec.register(program, Script { steps: [:sleep(6ms)] }) }
+    cut_at = 2 * moment + 1  // An orphan from before the race would be spared.
+    budget = if is_signaled { 1000 } else { cut_at }
+    runner = start_command("-m 2% -w 0 -t 1s -b {budget}ms --prepare p --check c job job")
+    _ = tasks.sleep((cut_at - 1) * 1ms)
+    Exec.orphans.push(Orphan { pid: 77, is_running: true })
+    _ = tasks.sleep(1ms)
+    if is_signaled { runner.signal(:term) }
+
+    expect runner.wait_for_exit(200us) == if is_signaled { 143 } else { 1 }
+    expect runner.stdout().ends_with(
+      ": {cut_at / 36} kept, 0 set aside for scheduling delays, 0 dropped for a failed run.\n"
+    )
+    expect Exec.calls.size == cut_at / 6 + 1 and Exec.orphans.is_empty()
+  })
+}
+
+test "a run is prepared again after a pause in any of its parts, and the report is the same" (
+  pauses: List<(Millis, Millis)>,
+) {
+  arguments = "-m 2% -w 0 -t 20ms -b 2s --prepare p --check c slow quick"
+  with_tool(() => {
+    Exec.register("/bin/sh", Script { steps: [:sleep(12ms)] })
+    expected = run_command(arguments)
+    runner = start_command(arguments)
+    suspend(runner, pauses)
+    expect runner.wait_for_exit(2s) == 0 and runner.stdout() == expected.stdout
+    for at, words in Exec.calls {
+      if words[0] != "/bin/sh" { expect Exec.calls[at - 1][3] == "p" }
     }
   })
 }

@@ -92,3 +92,61 @@ exit 6
 END
 race 2 -m 5% -w 0 --prepare-b 'setsid sleep 30 & echo $! > pid' true 'sh gone.sh'
 expect_no_answer 'B failed every time' true 'sh gone.sh' 5 "B $always exited with code 6."
+
+# A job that changes its own files. The machine may be busy, so these races keep every pair.
+seq 400000 | rev > data
+race 0 -m 5% --max-wait 100% -w 1 --prepare 'rm -f data.gz' \
+  --check 'gzip -dc data.gz | cmp - data' 'gzip -1 -k data' 'gzip -9 -k data'
+expect_text 'A is faster'
+expect_text ' 0 dropped'
+
+# Either of A's steps would take its median past 100 ms.
+race 0 -m 20% --max-wait 100% --prepare-a 'sleep 0.1' --check-a 'sleep 0.1' \
+  'sleep 0.02' 'sleep 0.02'
+expect_text 'effectively equal'
+[ "$(grep -c '^[AB]  *[23][0-9]\.[0-9]* ms ' out)" = 2 ] || stop 'expected medians near 20 ms'
+
+# A step's brief programs bring no warning, and its crowded processor brings no discards. A busy
+# machine may set a few pairs aside, but the crowd's wait would set aside every one.
+cpu=$(sed -n 's/^Cpus_allowed_list:[^0-9]*\([0-9]*\).*/\1/p' /proc/self/status)
+echo 'left=6000; while [ $left -gt 0 ]; do left=$((left - 1)); done' > work.sh
+for step in \
+  'for _ in $(seq 100); do /bin/true; done' \
+  "for _ in 1 2 3 4 5 6 7 8; do taskset -c $cpu sh -c 'while :; do :; done' & done; sleep 0.05"
+do
+  race 0 -m 1000% --max-wait 40% -w 0 --prepare "$step" --check "$step" 'sh work.sh' 'sh work.sh'
+  ! grep -q '^Most of' out || stop 'expected no warning'
+done
+
+# Each part looks for survivors of the earlier ones, and then leaves its own.
+cat > messy.sh <<'END'
+for pid in $(cat pids); do [ ! -e "/proc/$pid" ] || exit 9; done
+sleep 60 & echo $! >> pids
+setsid sleep 60 & echo $! >> pids
+END
+expect_all_gone() {
+  for pid in $(cat pids); do [ ! -e "/proc/$pid" ] || stop "process $pid was left behind"; done
+}
+
+: > pids
+race 0 -m 1000% --max-wait 100% --prepare '. ./messy.sh' --check '. ./messy.sh' \
+  'sh messy.sh' 'sh messy.sh'
+expect_text ' 0 dropped'
+expect_all_gone
+
+for option in --prepare --check; do
+  : > pids
+  race 143 -m 5% $option '. ./messy.sh; kill -TERM $PPID; sleep 60' true true
+  expect_no_answer 'the race was interrupted' true true 0
+  expect_all_gone
+done
+
+# The first run suspends the runner. Its repeat needs the file again.
+cat > suspend.sh <<'END'
+rm ready || exit 1
+[ ! -e suspended ] || exit 0
+: > suspended
+kill -STOP "$PPID"; sleep 0.2; kill -CONT "$PPID"
+END
+race 0 -m 1000% --max-wait 100% -w 0 --prepare 'touch ready' 'sh suspend.sh' 'sh suspend.sh'
+expect_text ' 0 dropped'
