@@ -20,6 +20,9 @@ import ./waits
 claim never uses programs except [child.run, Reaper.new]
 claim never uses exec.start except [child.run]
 
+// Nor is a command run without going through its steps.
+claim never uses child.run except [steps.run]
+
 type CommandLine = Text where not it.is_blank(), "can't be blank"
 type Span = Duration where it > 0s, "has to be more than 0s"
 

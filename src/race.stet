@@ -90,6 +90,9 @@ fn Race.run_pairs<E>(edit self, run_once: fn(Side) -> Outcome? fails E) -> Endin
       and max_wait == old @rules.max_wait
   }
 
+  // Nor does a pair in which a command couldn't be prepared.
+  claim before Tally.add(_, a, b, _) { a is not :unprepared(_) and b is not :unprepared(_) }
+
   claim before Race.run_pair(_, _) {
     Tally.add.calls.size == max(Race.run_pair.calls.size - old @rules.warm_ups, 0)
   }

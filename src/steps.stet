@@ -13,6 +13,38 @@ pub fn Steps.needs_bash(self) -> Bool {
 
 // Returns none if the command or a step was cut short.
 pub fn run(command: Words, steps: Steps, timeout: Duration, cleaner: Reaper) -> Outcome? {
+  spec command_at = Int(steps.prepare is not none)
+
+  // The prepare step comes first, then the command and then the check, each with the whole timeout.
+  claim before child.run(words, limit, _, _) {
+    at = child.run.calls.size
+    limit == timeout
+      and if at < command_at {
+        steps.prepare is some(line) and words == commands.parse_step(line)
+      } else if at == command_at {
+        words == command
+      } else {
+        at == command_at + 1 and steps.check is some(line) and words == commands.parse_step(line)
+      }
+  }
+
+  // Nothing follows a part that failed, was cut short or couldn't be cleaned up.
+  claim before child.run(_, _, _, _) {
+    child.run never failed and every child.run returned part { part is some(:timed(_)) }
+  }
+
+  // A run has a time just when all of its parts ran and worked.
+  claim if succeeds {
+    (result is some(:timed(_)))
+      == (child.run.calls.size == command_at + 1 + Int(steps.check is not none)
+        and every child.run returned part { part is some(:timed(_)) })
+  }
+
+  // Its time, waits and work are then the command's own.
+  claim if succeeds and result is some(:timed(timing)) {
+    child.run.calls[command_at].result is some(some(:timed(own))) and own == timing
+  }
+
   if steps.prepare is some(line) and (try run_step(line, timeout, cleaner)) is :failed(failure) {
     return :unprepared(failure)
   }
