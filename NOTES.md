@@ -46,6 +46,8 @@
 - The line about a failed prepare step comes after the failure lines and their hints, and before any
   warning. The hint about code 141 goes by the line that ended with that code, a step's or a
   command's.
+- A step is a background job to the terminal, as a command is. So one that asks for a password there,
+  or that writes an error under `stty tostop`, is stopped until the timeout.
 - A blank step is refused even if both commands have their own in its place.
 - A run that has already ended when the runner checks the timeout isn't called hung, even if it took
   a little longer.

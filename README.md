@@ -24,6 +24,8 @@ B  11.481 ms  11.472 ms  11.663 ms  sleep 0.01
 | `-w`, `--warm-ups` | 3 | How many untimed pairs to run first |
 | `-e`, `--error-rate` | 5% | The most that the chance of a wrong answer may be |
 | `--max-wait` | 5% | How much of a run may be spent waiting for a processor. 100% keeps every run |
+| `--prepare` | none | An untimed step before every run. `--prepare-a` and `--prepare-b` give one command its own |
+| `--check` | none | An untimed step after every run, which the run has to pass. `--check-a` and `--check-b` give one command its own |
 
 It exits with 0 for an answer, 1 if the budget ran out first, and 2 for an error. Ctrl-C stops the
 run in progress and prints the report so far. Ctrl-Z suspends the runner, but not the command or the
@@ -40,6 +42,26 @@ Their input and output are /dev/null. Three things to know about a shell line:
   timed as a quick run. So is one in a pipeline of a script or another shell that the line starts.
 - **The real work is in a subprocess,** whose wait is only sampled. For one program, write
   `exec ./new > out`, and its wait is exact.
+
+## Steps before and after each run
+A job that changes its own files needs them put back, and a build shouldn't win by being wrong. This
+races two clean builds, and tests what each one made:
+
+    tmp/fair-race --margin 5% --budget 20m --prepare 'make clean' --check './app --self-test' \
+      'make debug' 'make release'
+
+Each run, warm-ups included, goes prepare, command, check. The check only follows a command that
+exited with 0. Each of the three is cleaned up before the next, so a step can't leave a server
+running. A run that's repeated after Ctrl-Z is prepared again.
+
+- **Steps aren't timed.** Their time, waits and processor time never reach the report. They do use up
+  the budget, and each has the whole timeout to itself.
+- **A step is run by /bin/sh,** or by bash with `pipefail` on if its own line has a `|`. It never
+  changes how another line is run. Its input and output are /dev/null, and its error output is the
+  runner's.
+- **A step fails as a command does.** A failed check makes its run a failed run. A failed prepare
+  step ends the race at once, with the report so far and exit code 2, since later runs would start
+  from an unknown state.
 
 ## How it decides
 **The estimate** is the median, over the pairs, of how much longer one command took than the other.
@@ -100,25 +122,32 @@ that a race gets as far as an answer, which is only tested.
   exactly when both of its runs finished undisturbed. A run only has a time if it was seen to end,
   and the cleanup found that it exited with 0. The timeout, that a run which is cut short is
   dropped, and that one which Ctrl-Z interrupts is repeated, are only tested.
+- **A run is timed only between its steps.** Its prepare step, its command and its check start in
+  that order, each with the whole timeout, and none follows one that failed, was cut short or
+  couldn't be cleaned up. The run only has a time if all of them ran and worked. Its time, waits
+  and work are then those measured for the command alone. A pair in which a command couldn't be
+  prepared is never counted. It's only tested that the race then ends at once, that each command
+  gets the steps that the options give it, and that measuring a command picks up nothing of a step's.
 - **Blame goes where it's due.** Each discard is counted against the run that was disturbed, or
   against neither if both were. A command is picked for blame exactly when it alone caused more than
   half of them. The printing is only tested.
 - **Unwatched work is added up fairly.** A command's totals are those of its own kept runs, and its
   work is called mostly unwatched exactly when more than half of it was. Measuring that work, and
   printing the warning, are only tested.
-- **Every run is cleaned up.** Only one function starts processes, each in a new group. Once one has
-  started, that function can't return or fail without calling the cleanup, and it fails if the
-  cleanup does. The cleanup sends SIGKILL to the command, and only returns once the kernel, asked
-  after the last kill, lists no child but those on a list to spare, which it never kills. It's only
-  tested that this list has just the children from before the race, that every descendant is then
-  gone, and that a signal leads to the cleanup.
+- **Every command and step is cleaned up.** Only one function starts processes, each in a new group.
+  Once one has started, that function can't return or fail without calling the cleanup, and it fails
+  if the cleanup does. The cleanup sends SIGKILL to that process, and only returns once the kernel,
+  asked after the last kill, lists no child but those on a list to spare, which it never kills. It's
+  only tested that this list has just the children from before the race, that every descendant is
+  then gone, and that a signal leads to the cleanup.
 
 ## What's only tested
 The rest is only tested, including the options and their defaults, which command line is run for A
-and for B and by which shell, that a crash in a pipeline fails its line, and the report. The tests in
-src/ check the interval's coverage and the races on simulated noise, and run the whole program on a
-simulated machine. The scripts in test/ use real processes that crash, hang, leave their group three
-generations deep, compete for a processor and end too soon to be sampled. They also suspend the
-runner, and send it each fatal signal that it can catch.
+and for B, which shell runs a command or a step and where its output goes, that a crash in a pipeline
+fails its line, and the report. The tests in src/ check the interval's coverage and the races on
+simulated noise, and run the whole program on a simulated machine. The scripts in test/ use real
+processes that crash, hang, leave their group three generations deep, compete for a processor and
+end too soon to be sampled. They also suspend the runner, and send it each fatal signal that it can
+catch.
 
 The ranges of the options are checked at run time, and so is that the kernel reports its waits.
