@@ -94,7 +94,7 @@ race 2 -m 5% -w 0 --prepare-b 'setsid sleep 30 & echo $! > pid' true 'sh gone.sh
 expect_no_answer 'B failed every time' true 'sh gone.sh' 5 "B $always exited with code 6."
 
 # A job that changes its own files. The machine may be busy, so these races keep every pair.
-seq 400000 | rev > data
+seq 400000 > data
 race 0 -m 5% --max-wait 100% -w 1 --prepare 'rm -f data.gz' \
   --check 'gzip -dc data.gz | cmp - data' 'gzip -1 -k data' 'gzip -9 -k data'
 expect_text 'A is faster'
