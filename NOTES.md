@@ -1,12 +1,13 @@
 # Notes
 
 ## Open questions
-- **Should a line that begins with `exit` get a shell?** Here it does. The ticket for steps has a
-  case that races `exit 3` against `true`, and expects code 3. But those are plain words, which were
-  refused with "can't run exit", and the ticket also says that a step never changes how a command is
-  run, and that a race with no steps is unchanged. All three can't hold, so `exit` now calls for a
-  shell, with or without steps. A shell's other words, such as `cd` and `exec`, still don't. If the
-  case was a slip for `exit 3;`, take `exit` out of `needs_shell` in src/commands.stet.
+- **Should `--allow-exit` excuse a crash that a shell turns into a listed code?** Here it doesn't.
+  The ticket says that a listed code works with or without a shell, but doesn't lift rule 5. So
+  the rule wins in two cases:
+  - A shell exits with 128 + N when signal N kills its program. Such a code fails even if it's
+    listed, and even if the program chose it, since the two look the same. A broken pipe, 141,
+    isn't taken for a crash.
+  - `./crashes | grep x` exits with grep's 1. It fails even if 1 is listed, with the crash's code.
 
 ## Rules that must always hold
 1. A command raced against itself wins no more often than the error rate, however long the race.
@@ -26,11 +27,14 @@
 11. Where steps are given, a run only counts as a timing if it was prepared just before and passed
     its check just after.
 12. Nothing that a step started is alive when the next step or command starts, or when the race ends.
+13. A run whose command exits with a code that's neither 0 nor listed never counts as a timing.
+14. The list of `--allow-exit` never excuses a prepare step or a check.
 
 ## Other rules
 - A margin is a share of the faster command's time. With 0%, any consistent difference wins.
 - Any `|` in a line calls for bash, even one that's quoted or is part of `||`. Bash is looked for in
   PATH alone, and doesn't read ~/.bashrc.
+- A code in `--allow-exit` may have leading zeros, and is still decimal.
 - The race ends with exit code 2 once a command has failed five times without ever working. One that
   has worked is tried until the budget ends.
 - A program or a step's shell that can't be started, a kernel that doesn't give scheduler statistics
