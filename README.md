@@ -32,8 +32,8 @@ run in progress and prints the report so far. Ctrl-Z suspends the runner, but no
 budget. That run is repeated afterward, unless it crashed.
 
 Each command is one argument. Plain words are run directly. If either command has shell syntax, such
-as quotes or a `>`, or begins with `exit`, both are run by /bin/sh, and both times include its start.
-Their input and output are /dev/null. Three things to know about a shell line:
+as quotes or a `>`, or begins with `exit` or `exec`, both are run by /bin/sh, and both times include
+its start. Their input and output are /dev/null. Three things to know about a shell line:
 - **If either line has a `|`, both are run by bash, with `pipefail` on.** A pipeline then fails when
   any stage does, with the code of the last stage to fail. So does `yes | head`, unless the line
   begins with `set +o pipefail;`, which the report suggests after a code of 141. Without bash, such

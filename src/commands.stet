@@ -4,10 +4,13 @@ import ./child { Words }
 // A shell gives these no special meaning, apart from an = in the first word.
 const plain = ascii_set_where(c => c.is_letter() or c.is_digit() or " _-+./,:@%=".bytes.has(c))
 
-// Only a shell can run `exit`, since it isn't a program.
+fn first_word(line: Str) -> Str { line.trim().cut(' ').0 }
+
+// Only a shell can run these, since they aren't programs.
+fn is_exit_or_exec(line: Str) -> Bool { first_word(line) is "exit" | "exec" }
+
 fn needs_shell(line: Str) -> Bool {
-  first_word = line.trim().cut(' ').0
-  line.bytes.skip(0, plain) < line.size or first_word.contains("=") or first_word == "exit"
+  line.bytes.skip(0, plain) < line.size or first_word(line).contains("=") or is_exit_or_exec(line)
 }
 
 // Even a | that's quoted, or is part of ||, counts.

@@ -15,6 +15,11 @@ test "a line gets a shell if its first word is exit, and not for a word that's o
   expect parse(each("exits 3", "./exit", "old exit"), "new")[1] == ["new"]
 }
 
+test "a line gets a shell if its first word is exec, but not for the shell's other words" {
+  expect parse(each("exec", " exec ./old"), "new")[1] == ["/bin/sh", "-c", "--", "new"]
+  expect parse(each("execs a", "./exec", "old exec", "cd old"), "new")[1] == ["new"]
+}
+
 test "each character that's special to a shell gets one" {
   special = each("&;<>()$`\\\"'*?[#~!\{\t\n".char_list())
   expect parse("a {special}b", "new")[0][0] == "/bin/sh"
