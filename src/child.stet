@@ -5,6 +5,7 @@ import system
 import tasks
 import unix
 import ./evidence { Elapsed }
+import ./exit_codes { ExitCodes, only_zero }
 import ./reaper { Reaper, ends_within, processor_time }
 import ./runs { Failure, Timing, Work }
 import ./waits
@@ -25,17 +26,20 @@ pub type Words = List<Text> where it.size > 0
 pub type ProcessOutcome = timed(Timing) | failed(Failure)
 
 // Returns none if the task was canceled, or ran out of time, before the command ended. `error` is
-// where its error output goes.
+// where its error output goes, and `allowed` has the codes with which it has worked.
 pub fn run(
   words: Words,
   timeout: Duration,
   cleaner: Reaper,
   error: exec.Stdio = :discard,
+  allowed: ExitCodes = only_zero,
 ) -> ProcessOutcome? {
   // Every way out of here, once the command has started, goes through the cleanup.
   claim after exec.start(_, _) returned :started(_) { Reaper.clean_up called }
   claim if succeeds and result is some(:timed(_)) {
-    Reaper.clean_up returned reaper.Cleanup { end: :exited(0), .. }
+    last Reaper.clean_up returned cleanup
+      and cleanup.end is :exited(code)
+      and (code == 0 or allowed.listed.has(code))
   }
 
   // A time is the stopwatch's own.
@@ -70,7 +74,7 @@ pub fn run(
   is_cut_short = tasks.is_canceled()
   cleanup = cleaner.clean_up(process)
   if is_cut_short { return none }
-  outcome(reading?.timing(cleanup.used_by_leftovers), cleanup.end)
+  outcome(reading?.timing(cleanup.used_by_leftovers), cleanup.end, allowed)
 }
 
 // What's known of a run when its leader ends, in microseconds. `used` is the processor time of the
@@ -162,12 +166,13 @@ fn look(
 }
 
 // `timing` is none for a process that had to be stopped.
-fn outcome(timing: Timing?, end: exec.StopResult) -> ProcessOutcome {
-  claim (result is :timed(_)) == (timing is not none and end is :exited(0))
+fn outcome(timing: Timing?, end: exec.StopResult, allowed: ExitCodes) -> ProcessOutcome {
+  claim (result is :timed(_))
+    == (timing is not none and end is :exited(code) and (code == 0 or allowed.listed.has(code)))
 
   finished = timing else return :failed(:hung)
   match end {
-    :exited(0) => :timed(finished)
+    :exited(code) if allowed.allows(code) => :timed(finished)
     :exited(code) => :failed(:exited(code))
     :killed(signal) => :failed(:killed(signal))
     :gone | :timed_out => panic("a process that was seen to end can be reaped")

@@ -192,9 +192,18 @@ test "a run whose wait can't be read is an error, and is still cleaned up" {
 test "a run that fails has no time" { expect run_script(Script { code: 3 }) == :failed(:exited(3)) }
 
 test outcome {
-  Timing { elapsed: 9, waited: 1 }, :exited(0)  => :timed(Timing { elapsed: 9, waited: 1, work: Work { used: 0, unwatched: 0 } })
-  Timing { elapsed: 9, waited: 1 }, :killed(11) => :failed(:killed(11))
-  none, :exited(0)                              => :failed(:hung)
+  Timing { elapsed: 9, waited: 1 }, :exited(0), only_zero  => :timed(Timing { elapsed: 9, waited: 1, work: Work { used: 0, unwatched: 0 } })
+  Timing { elapsed: 9, waited: 1 }, :killed(11), only_zero => :failed(:killed(11))
+  none, :exited(0), only_zero                              => :failed(:hung)
+}
+
+test "a listed code excuses an exit, and never a kill or a hang" {
+  timing = Timing { elapsed: 9, waited: 1 }
+  allowed = ExitCodes { listed: [11, 139] }
+  expect outcome(timing, :exited(11), allowed) == :timed(timing)
+  expect outcome(timing, :exited(12), allowed) == :failed(:exited(12))
+  expect outcome(timing, :killed(11), allowed) == :failed(:killed(11))
+  expect outcome(none, :exited(11), allowed) == :failed(:hung)
 }
 
 test "a run that hangs is killed at the timeout" {

@@ -1,5 +1,9 @@
 // Turns the lines of the commands and their steps into programs and arguments.
 import ./child { Words }
+import ./exit_codes { ExitCodes }
+
+// What to start for a command, and the codes with which it has worked.
+pub data Command { words: Words, allowed: ExitCodes }
 
 // A shell gives these no special meaning, apart from an = in the first word.
 const plain = ascii_set_where(c => c.is_letter() or c.is_digit() or " _-+./,:@%=".bytes.has(c))
@@ -21,12 +25,29 @@ pub fn has_pipe(line: Str) -> Bool { line.has('|') }
 pub fn needs_bash(a: Str, b: Str) -> Bool { has_pipe(a) or has_pipe(b) }
 
 // A shell takes time to start, so it's avoided if possible, and otherwise both commands pay for it.
-pub fn parse(a: Str, b: Str) -> [Words; 2] {
+pub fn parse(a: Str, b: Str, listed: ExitCodes) -> [Command; 2] {
   require not a.is_blank() and not b.is_blank()
 
-  if needs_bash(a, b) { return [in_bash(a), in_bash(b)] }
-  if needs_shell(a) or needs_shell(b) { [in_shell(a), in_shell(b)] } else { [split(a), split(b)] }
+  [parse_one(a, b, listed), parse_one(b, a, listed)]
 }
+
+fn parse_one(line: Str, rival: Str, listed: ExitCodes) -> Command {
+  if not needs_shell(line) and not needs_shell(rival) {
+    return Command { words: split(line), allowed: listed }
+  }
+
+  Command {
+    words: if needs_bash(line, rival) { in_bash(line) } else { in_shell(line) },
+    allowed: if is_lone_exit_or_exec(line) { listed } else { listed.without_crashes() },
+  }
+}
+
+// The shell of such a line passes on no program's ending, so it can't turn a crash into a code.
+fn is_lone_exit_or_exec(line: Str) -> Bool {
+  is_exit_or_exec(line) and line.replace(">&", ">").find_in(separators) is none
+}
+
+const separators = ascii_set(";&|\n")
 
 // A step isn't timed, so its shell needn't match any other line's.
 pub fn parse_step(line: Str) -> Words {

@@ -33,3 +33,13 @@ pub ExitCodes is FromText {
 }
 
 fn read_code(digits: Str) -> Int? { digits.parse_digits_max(10, 255) }
+
+// A shell exits with 128 + N when signal N kills its program. That leaves out SIGPIPE, which only
+// means that a reader had had enough, and the signals that can't kill.
+pub fn is_crash_in_shell(code: Int) -> Bool {
+  code is 129..=192 and code is not 141 | 145..=151 | 156
+}
+
+pub fn ExitCodes.without_crashes(self) -> ExitCodes {
+  ExitCodes { listed: @listed.filter(code => not is_crash_in_shell(code)) }
+}

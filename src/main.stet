@@ -7,6 +7,7 @@ import system
 import tasks
 import ./child
 import ./commands
+import ./exit_codes { ExitCodes, only_zero }
 import ./interrupts
 import ./pauses
 import ./percent { Percent, million }
@@ -39,6 +40,8 @@ data Options {
   error_rate: Percent = Percent { ppm: 50_000 },
   // how much of a run may be spent waiting for a processor
   max_wait: Percent = Percent { ppm: 50_000 },
+  // the exit codes with which a command has worked, such as 1,3-5, as well as 0
+  allow_exit: ExitCodes = only_zero,
   prepare: CommandLine?,    // an untimed step before each run, such as 'make clean'
   prepare_a: CommandLine?,  // A's own step, in place of --prepare
   prepare_b: CommandLine?,  // B's own step, in place of --prepare
@@ -56,6 +59,7 @@ Options is cli.Cli {
   warm_ups as "-w --warm-ups N",
   error_rate as "-e --error-rate PERCENT",
   max_wait as "--max-wait PERCENT",
+  allow_exit as "--allow-exit CODES",
   prepare as "--prepare LINE",
   prepare_a as "--prepare-a LINE",
   prepare_b as "--prepare-b LINE",
@@ -95,7 +99,7 @@ fn exit_code(ending: Ending) -> u8 {
 }
 
 fn run(options: Options) -> u8 {
-  programs = commands.parse(options.a, options.b)
+  programs = commands.parse(options.a, options.b, options.allow_exit)
   steps_by_side = options.steps()
   timeout = options.timeout else (options.budget / 4)
   waits.check_available()

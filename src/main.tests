@@ -493,3 +493,41 @@ test "a run is prepared again after a pause in any of its parts, and the report 
     }
   })
 }
+
+test "a bad list of exit codes runs nothing, and the error names the option" {
+  codes = each("''", "1,", "'1, 2'", "256", "1,5-3", "-1")
+  with_tool(() => {
+    result = run_command("-m 5% --allow-exit {codes} slow quick")
+    expect result.exit_code == 2 and result.stdout == "" and result.stderr.contains("--allow-exit")
+    expect Exec.calls.is_empty()
+  })
+}
+
+test "runs that exit with any mix of listed codes are checked, and reported as if they gave 0" (
+  codes: List<(u8, u8)>,
+) {
+  with_tool(() => {
+    register_step("verify", Script {})
+    for (a, b) in codes.first_items(11) {
+      Exec.register_once("slow", Script { steps: [:sleep(15ms)], code: a })
+      Exec.register_once("quick", Script { steps: [:sleep(10ms)], code: b })
+    }
+
+    result = run_command("-m 2% --allow-exit 1-255 --check verify slow quick")
+    expect Exec.calls.count(words => words[0] == "/bin/sh") == 22
+    expect result == run_command("-m 2% --check verify slow quick") and result.exit_code == 0
+  })
+}
+
+test "a pause repeats a run that exits with a listed code, as it does one that exits with 0" (
+  pauses: List<(Millis, Millis)>,
+) {
+  with_tool(() => {
+    expected = run_command("-m 2% -w 0 slow quick")
+    Exec.register("slow", Script { steps: [:sleep(15ms)], code: 1 })
+    runner = start_command("-m 2% -w 0 --allow-exit 1 slow quick")
+    suspend(runner, pauses)
+    expect runner.wait_for_exit(1s) == 0 and runner.stdout() == expected.stdout
+    expect run_command("-m 2% slow quick").stdout.starts_with("No answer: A failed every time.")
+  })
+}

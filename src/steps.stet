@@ -1,6 +1,6 @@
 // Puts the untimed steps around a run of a command.
-import ./child { ProcessOutcome, Words }
-import ./commands
+import ./child { ProcessOutcome }
+import ./commands { Command }
 import ./reaper { Reaper }
 import ./runs { Outcome }
 
@@ -12,24 +12,24 @@ pub fn Steps.needs_bash(self) -> Bool {
 }
 
 // Returns none if the command or a step was cut short.
-pub fn run(command: Words, steps: Steps, timeout: Duration, cleaner: Reaper) -> Outcome? {
+pub fn run(command: Command, steps: Steps, timeout: Duration, cleaner: Reaper) -> Outcome? {
   spec command_at = Int(steps.prepare is not none)
 
   // The prepare step comes first, then the command and then the check, each with the whole timeout.
-  claim before child.run(words, limit, _, _) {
+  claim before child.run(words, limit, _, _, _) {
     at = child.run.calls.size
     limit == timeout
       and if at < command_at {
         steps.prepare is some(line) and words == commands.parse_step(line)
       } else if at == command_at {
-        words == command
+        words == command.words
       } else {
         at == command_at + 1 and steps.check is some(line) and words == commands.parse_step(line)
       }
   }
 
   // Nothing follows a part that failed, was cut short or couldn't be cleaned up.
-  claim before child.run(_, _, _, _) {
+  claim before child.run(_, _, _, _, _) {
     child.run never failed and every child.run returned part { part is some(:timed(_)) }
   }
 
@@ -49,7 +49,7 @@ pub fn run(command: Words, steps: Steps, timeout: Duration, cleaner: Reaper) -> 
     return :unprepared(failure)
   }
 
-  timing = match try child.run(command, timeout, cleaner) {
+  timing = match try child.run(command.words, timeout, cleaner, allowed: command.allowed) {
     :timed(finished) => finished
     :failed(failure) => return :failed(failure)
   }
