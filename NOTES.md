@@ -35,6 +35,9 @@
 - Any `|` in a line calls for bash, even one that's quoted or is part of `||`. Bash is looked for in
   PATH alone, and doesn't read ~/.bashrc.
 - A code in `--allow-exit` may have leading zeros, and is still decimal.
+- A line that exits with a listed code other than 0 fails if a stage of any of its pipelines crashed,
+  even an earlier one's, or with `pipefail` off. With such a list, the line's own EXIT trap doesn't
+  run after a stage has crashed, and a subshell that then fails has the crash's code.
 - The race ends with exit code 2 once a command has failed five times without ever working. One that
   has worked is tried until the budget ends.
 - A program or a step's shell that can't be started, a kernel that doesn't give scheduler statistics

@@ -1,6 +1,7 @@
 // Turns the lines of the commands and their steps into programs and arguments.
 import ./child { Words }
 import ./exit_codes { ExitCodes }
+import ./stages
 
 // What to start for a command, and the codes with which it has worked.
 pub data Command { words: Words, allowed: ExitCodes }
@@ -36,10 +37,14 @@ fn parse_one(line: Str, rival: Str, listed: ExitCodes) -> Command {
     return Command { words: split(line), allowed: listed }
   }
 
-  Command {
-    words: if needs_bash(line, rival) { in_bash(line) } else { in_shell(line) },
-    allowed: if is_lone_exit_or_exec(line) { listed } else { listed.without_crashes() },
+  words = if needs_bash(line, rival) {
+    in_bash(stages.watched(line, listed))
+  } else {
+    in_shell(line)
   }
+
+  allowed = if is_lone_exit_or_exec(line) { listed } else { listed.without_crashes() }
+  Command { words, allowed }
 }
 
 // The shell of such a line passes on no program's ending, so it can't turn a crash into a code.
