@@ -26,24 +26,39 @@ pub fn has_pipe(line: Str) -> Bool { line.has('|') }
 pub fn needs_bash(a: Str, b: Str) -> Bool { has_pipe(a) or has_pipe(b) }
 
 // A shell takes time to start, so it's avoided if possible, and otherwise both commands pay for it.
-pub fn parse(a: Str, b: Str, listed: ExitCodes) -> [Command; 2] {
+pub fn parse(a: Str, b: Str, codes: ExitCodes) -> [Command; 2] {
   require not a.is_blank() and not b.is_blank()
 
-  [parse_one(a, b, listed), parse_one(b, a, listed)]
+  // Neither command is allowed a code that wasn't listed.
+  claim every command in result {
+    every code in command.allowed.listed { codes.listed.has(code) }
+  }
+
+  [parse_one(a, b, codes), parse_one(b, a, codes)]
 }
 
-fn parse_one(line: Str, rival: Str, listed: ExitCodes) -> Command {
+fn parse_one(line: Str, rival: Str, codes: ExitCodes) -> Command {
+  claim every code in result.allowed.listed { codes.listed.has(code) }
+
+  // A listed code is only withheld if it could stand for a signal.
+  claim every code in codes.listed { 129 <= code <= 192 or result.allowed.listed.has(code) }
+
+  // A shell's report of a crash, by SIGHUP to SIGUSR2 or by SIGTERM, is never excused.
+  claim if (needs_shell(line) or needs_shell(rival)) and not is_lone_exit_or_exec(line) {
+    every code in result.allowed.listed { code is not 129..=140 | 143 }
+  }
+
   if not needs_shell(line) and not needs_shell(rival) {
-    return Command { words: split(line), allowed: listed }
+    return Command { words: split(line), allowed: codes }
   }
 
   words = if needs_bash(line, rival) {
-    in_bash(stages.watched(line, listed))
+    in_bash(stages.watched(line, codes))
   } else {
     in_shell(line)
   }
 
-  allowed = if is_lone_exit_or_exec(line) { listed } else { listed.without_crashes() }
+  allowed = if is_lone_exit_or_exec(line) { codes } else { codes.without_crashes() }
   Command { words, allowed }
 }
 

@@ -28,6 +28,15 @@ pub fn run(command: Command, steps: Steps, timeout: Duration, cleaner: Reaper) -
       }
   }
 
+  // The list of exit codes serves the command, and never excuses a step.
+  claim before child.run(_, _, _, _, allowed) {
+    if child.run.calls.size == command_at {
+      allowed == command.allowed
+    } else {
+      allowed.listed.is_empty()
+    }
+  }
+
   // Nothing follows a part that failed, was cut short or couldn't be cleaned up.
   claim before child.run(_, _, _, _, _) {
     child.run never failed and every child.run returned part { part is some(:timed(_)) }
