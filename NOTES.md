@@ -9,6 +9,8 @@
     isn't taken for a crash.
   - `./crashes | grep x` exits with grep's 1. It fails even if 1 is listed, with the crash's code.
 
+  README.md lists the lines that can still hide a crash from the runner.
+
 ## Rules that must always hold
 1. A command raced against itself wins no more often than the error rate, however long the race.
 2. A verdict never says more than the interval that's shown with it.

@@ -24,6 +24,7 @@ B  11.481 ms  11.472 ms  11.663 ms  sleep 0.01
 | `-w`, `--warm-ups` | 3 | How many untimed pairs to run first |
 | `-e`, `--error-rate` | 5% | The most that the chance of a wrong answer may be |
 | `--max-wait` | 5% | How much of a run may be spent waiting for a processor. 100% keeps every run |
+| `--allow-exit` | 0 | Exit codes with which a command has worked, as well as 0, such as `1` or `1,3-5` |
 | `--prepare` | none | An untimed step before every run. `--prepare-a` and `--prepare-b` give one command its own |
 | `--check` | none | An untimed step after every run, which the run has to pass. `--check-a` and `--check-b` give one command its own |
 
@@ -43,6 +44,29 @@ its start. Their input and output are /dev/null. Three things to know about a sh
 - **The real work is in a subprocess,** whose wait is only sampled. For one program, write
   `exec ./new > out`, and its wait is exact.
 
+## Exit codes other than 0
+Some programs do their whole job and then exit with another code, as `diff` does on files that differ:
+
+    tmp/fair-race --margin 5% --allow-exit 1 'diff old new' 'diff --minimal old new'
+
+The list has codes from 0 to 255 and ranges of them, separated by commas, with no spaces. A command
+that exits with a listed code has worked, just as with 0. The list serves both commands, in the
+warm-ups too, but steps still have to exit with 0. Keep it short: `1-255` also times a shell's
+"not found", which is 127.
+
+**The list isn't meant to excuse a crash,** so there are two exceptions:
+- **Under a shell, a code that could mean a kill still fails.** A shell exits with 128 + N when signal
+  N kills its program. That's 129 to 192, apart from 141, a broken pipe, and 145 to 151 and 156,
+  whose signals don't kill. To allow such a code, write `exec ./new > out`, with no other command in
+  the line. The list also holds in full for a lone `exit`, and in a race with no shell. There, a
+  script that passes on its own program's crash as a listed code is timed.
+- **A line fails if a stage of its pipeline crashed,** though a later stage gave a listed code, as in
+  `./crashes | grep x`. To see that, a race with a `|` and a list has bash set traps before both
+  lines. Both times include that, about a millisecond, and bash stays as the parent of even a lone
+  program. A line can still hide such a crash: by setting traps of its own, by running the pipeline
+  in the background, by a later `exec`, or, if the line has a loop, by testing the pipeline with
+  `&&`, `||`, `!` or a condition. The traps look less often in such a line, so as not to slow the loop.
+
 ## Steps before and after each run
 A job that changes its own files needs them put back, and a build shouldn't win by being wrong. This
 races two clean builds, and tests what each one made:
@@ -51,7 +75,7 @@ races two clean builds, and tests what each one made:
       'make debug' 'make release'
 
 Each run, warm-ups included, goes prepare, command, check. The check only follows a command that
-exited with 0. Each of the three is cleaned up before the next, so a step can't leave a server
+worked. Each of the three is cleaned up before the next, so a step can't leave a server
 running. A run that's repeated after Ctrl-Z is prepared again.
 
 - **Steps aren't timed.** Their time, waits and processor time never reach the report. They do use up
@@ -59,9 +83,9 @@ running. A run that's repeated after Ctrl-Z is prepared again.
 - **A step is run by /bin/sh,** or by bash with `pipefail` on if its own line has a `|`. It never
   changes how another line is run. Its input and output are /dev/null, and its error output is the
   runner's.
-- **A step fails as a command does.** A failed check makes its run a failed run. A failed prepare
-  step ends the race at once, with the report so far and exit code 2, since later runs would start
-  from an unknown state.
+- **A step fails as a command does,** but only code 0 works. A failed check makes its run a failed
+  run. A failed prepare step ends the race at once, with the report so far and exit code 2, since
+  later runs would start from an unknown state.
 
 ## How it decides
 **The estimate** is the median, over the pairs, of how much longer one command took than the other.
@@ -86,10 +110,10 @@ busy processor may still have picked the winner. Without it, up to half of the w
 unwatched. The kernel keeps no total for a subprocess whose parent ignores SIGCHLD, so its work
 can't bring the warning.
 
-**A run has failed** if it's killed, exits with anything but 0, or reaches the timeout. Its pair is
-dropped, and the report says so. After every run, its process group is killed, and so is any process
-that left the group. The cleanup may run past the budget, since it gives each process 30 s to die.
-If one doesn't, the race ends with an error, and others may be left too.
+**A run has failed** if it's killed, exits with a code that's neither 0 nor allowed, or reaches the
+timeout. Its pair is dropped, and the report says so. After every run, its process group is killed,
+and so is any process that left the group. The cleanup may run past the budget, since it gives each
+process 30 s to die. If one doesn't, the race ends with an error, and others may be left too.
 
 **A signal that would end the runner** stops the run instead, be it SIGTERM, SIGUSR1, SIGALRM or any
 other that it can catch. The runner cleans up, prints the report so far, and ends by that signal. One
@@ -120,8 +144,12 @@ that a race gets as far as an answer, which is only tested.
   is only tested.
 - **Only clean pairs count.** Warm-ups never do. A later pair adds to the times and the estimate
   exactly when both of its runs finished undisturbed. A run only has a time if it was seen to end,
-  and the cleanup found that it exited with 0. The timeout, that a run which is cut short is
-  dropped, and that one which Ctrl-Z interrupts is repeated, are only tested.
+  and the cleanup found that it exited with 0 or a listed code. The timeout, that a run which is cut
+  short is dropped, and that one which Ctrl-Z interrupts is repeated, are only tested.
+- **The list of exit codes never excuses a step.** Each command is allowed no code that's neither 0
+  nor listed, and every listed one outside 129 to 192. A line that's judged to keep its shell is
+  never allowed 129 to 140, or 143. That judgment, reading the list and passing it to the race, and
+  finding a crash behind a later stage's code, are only tested.
 - **A run is timed only between its steps.** Its prepare step, its command and its check start in
   that order, each with the whole timeout, and none follows one that failed, was cut short or
   couldn't be cleaned up. The run only has a time if all of them ran and worked. Its time, waits
