@@ -123,8 +123,13 @@ process dies with it. A second Ctrl-C cuts the cleanup short.
 
 ## What's proved
 The proofs take the kernel's answers on trust. They don't show that the program never panics, or
-that a race gets as far as an answer, which is only tested.
+that a race gets as far as an answer, which is only tested. Two more gaps apply throughout:
+- For a shell line, the proofs only cover how the shell itself ended. Noticing a crash inside the
+  line is only tested, and some are missed. REVIEWS.md has examples.
+- Single runs and the race's use of them are proved separately. That each run's result reaches the
+  race unchanged is only tested.
 
+Within those limits, these rules are proved:
 - **Looking after every pair doesn't manufacture a winner.** Each pair has its own toss to pick who
   goes first, and swapping two times only changes the sign of their gap. A command only wins if the
   count of pairs that it took by more than the margin is lopsided. And of all the ways that any
@@ -146,10 +151,12 @@ that a race gets as far as an answer, which is only tested.
   exactly when both of its runs finished undisturbed. A run only has a time if it was seen to end,
   and the cleanup found that it exited with 0 or a listed code. The timeout, that a run which is cut
   short is dropped, and that one which Ctrl-Z interrupts is repeated, are only tested.
-- **The list of exit codes never excuses a step.** Each command is allowed no code that's neither 0
-  nor listed, and every listed one outside 129 to 192. A line that's judged to keep its shell is
-  never allowed 129 to 140, or 143. That judgment, reading the list and passing it to the race, and
-  finding a crash behind a later stage's code, are only tested.
+- **`--allow-exit` excuses only what it lists, and never a step.** A code that's neither 0 nor listed
+  never gives a command a time, and a step has to exit with 0. It's only tested that the list is read
+  as you wrote it, and that a run with a listed code does get timed.
+- **The list doesn't excuse a shell's usual codes for a crash.** Under a shell, 129 to 140 and 143 fail
+  even if listed, unless the line is a lone `exec` or `exit`. Telling which lines need a shell, and
+  which are a lone `exec` or `exit`, is only tested. The other crash codes, up to 192, aren't proved.
 - **A run is timed only between its steps.** Its prepare step, its command and its check start in
   that order, each with the whole timeout, and none follows one that failed, was cut short or
   couldn't be cleaned up. The run only has a time if all of them ran and worked. Its time, waits
