@@ -44,6 +44,25 @@ test "a step always gets a shell, which is bash if its line has a |" {
   expect parse_step("a || b") == ["bash", "--norc", "-o", "pipefail", "-c", "--", "a || b"]
 }
 
+type Piece = word | space | quote | and_sign | arrow | bar
+
+fn spell(pieces: [Piece]) -> Text {
+  "a" + pieces.map(piece => ["a", " ", "'", "&", ">", "|"][Int(piece)]).join("")
+}
+
+test "bash runs just the lines that have a | or a &> anywhere, and their rivals" (
+  pieces: List<Piece>,
+) {
+  calls_for_bash = pieces.has(:bar)
+    or List
+      .filled_by(pieces.size, at => at)
+      .any(at => pieces[at] is :and_sign and pieces.get(at + 1) == :arrow)
+  line = spell(pieces)
+  for started in words(line, "new")[..] + words("old", line) + [parse_step(line)] {
+    expect (started[0] == "bash") == calls_for_bash
+  }
+}
+
 test "a crash's code is only allowed where no shell could have made it of a crash" {
   (line, rival, is_allowed) = each(
     ("old", "new", true),

@@ -19,3 +19,18 @@ expect_no_answer 'B failed every time' "$a" "$b" 5 "B $always exited with code 3
 race 2 -m 5% -w 0 --check-b 'sh ends.sh 4 &>> log' 'test $0 = /bin/sh' true
 expect_no_answer 'B failed every time' 'test $0 = /bin/sh' true 5 \
   "B $always didn't pass its check, which exited with code 4."
+
+# Whichever of bash's redirections a line has, its program's failure is never taken for success, as a
+# command, a prepare step or a check.
+for redirection in '<ends.sh' '>log' '>>log' '>|log' '<>log' '&>log' '&>>log' '>&log' '2>&1' '<&0' \
+  '>&-' '<&-' '3>&1-' '<<<text' '<<END' '> >(cat)' '< <(true)' '{fd}>log'
+do
+  for line in "sh ends.sh 3 $redirection" "sh ends.sh 3 2>log $redirection # comment"; do
+    race 2 -m 5% -w 0 -b 5s "$line" true
+    expect_text 'No answer: A failed every time.'
+    race 2 -m 5% -w 0 -b 5s --check-b "$line" true true
+    expect_text 'No answer: B failed every time.'
+    race 2 -m 5% -w 0 -b 5s --prepare-a "$line" true true
+    expect_text 'No answer: A could not be prepared.'
+  done
+done
