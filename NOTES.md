@@ -31,11 +31,13 @@
 12. Nothing that a step started is alive when the next step or command starts, or when the race ends.
 13. A run whose command exits with a code that's neither 0 nor listed never counts as a timing.
 14. The list of `--allow-exit` never excuses a prepare step or a check.
+15. A time is that of the command that was asked for, plus at most a small fixed cost that both
+    commands pay.
 
 ## Other rules
 - A margin is a share of the faster command's time. With 0%, any consistent difference wins.
-- Any `|` in a line calls for bash, even one that's quoted or is part of `||`. Bash is looked for in
-  PATH alone, and doesn't read ~/.bashrc.
+- Any `|` or `&>` in a line calls for bash, even one that's quoted or is part of `||`. Bash is looked
+  for in PATH alone, and doesn't read ~/.bashrc.
 - A code in `--allow-exit` may have leading zeros, and is still decimal.
 - A line that exits with a listed code other than 0 fails if a stage of any of its pipelines crashed,
   even an earlier one's, or with `pipefail` off. With such a list, the line's own EXIT trap doesn't

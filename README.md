@@ -35,10 +35,10 @@ budget. That run is repeated afterward, unless it crashed.
 Each command is one argument. Plain words are run directly. If either command has shell syntax, such
 as quotes or a `>`, or begins with `exit` or `exec`, both are run by /bin/sh, and both times include
 its start. Their input and output are /dev/null. Three things to know about a shell line:
-- **If either line has a `|`, both are run by bash, with `pipefail` on.** A pipeline then fails when
-  any stage does, with the code of the last stage to fail. So does `yes | head`, unless the line
-  begins with `set +o pipefail;`, which the report suggests after a code of 141. Without bash, such
-  a race ends with exit code 2.
+- **If either line has a `|` or a `&>`, both are run by bash, with `pipefail` on.** A pipeline then
+  fails when any stage does, with the code of the last stage to fail. So does `yes | head`, unless
+  the line begins with `set +o pipefail;`, which the report suggests after a code of 141. Without
+  bash, such a race ends with exit code 2.
 - **Only the line's exit code is seen.** In `./new; true` or `./new || true`, a crash of ./new is
   timed as a quick run. So is one in a pipeline of a script or another shell that the line starts.
 - **The real work is in a subprocess,** whose wait is only sampled. For one program, write
@@ -80,9 +80,9 @@ running. A run that's repeated after Ctrl-Z is prepared again.
 
 - **Steps aren't timed.** Their time, waits and processor time never reach the report. They do use up
   the budget, and each has the whole timeout to itself.
-- **A step is run by /bin/sh,** or by bash with `pipefail` on if its own line has a `|`. It never
-  changes how another line is run. Its input and output are /dev/null, and its error output is the
-  runner's.
+- **A step is run by /bin/sh,** or by bash with `pipefail` on if its own line has a `|` or a `&>`.
+  It never changes how another line is run. Its input and output are /dev/null, and its error output
+  is the runner's.
 - **A step fails as a command does,** but only code 0 works. A failed check makes its run a failed
   run. A failed prepare step ends the race at once, with the report so far and exit code 2, since
   later runs would start from an unknown state.

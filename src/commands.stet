@@ -22,8 +22,8 @@ fn needs_shell(line: Str) -> Bool {
 pub fn has_pipe(line: Str) -> Bool { line.has('|') }
 
 // Unless `pipefail` is on, a pipeline hides the failure of any stage but its last, and /bin/sh may
-// not have that option.
-pub fn needs_bash(a: Str, b: Str) -> Bool { has_pipe(a) or has_pipe(b) }
+// not have that option. It may also read &> as & and then >, and leave the work in the background.
+pub fn needs_bash(line: Str) -> Bool { has_pipe(line) or line.contains("&>") }
 
 // A shell takes time to start, so it's avoided if possible, and otherwise both commands pay for it.
 pub fn parse(a: Str, b: Str, codes: ExitCodes) -> [Command; 2] {
@@ -52,7 +52,7 @@ fn parse_one(line: Str, rival: Str, codes: ExitCodes) -> Command {
     return Command { words: split(line), allowed: codes }
   }
 
-  words = if needs_bash(line, rival) {
+  words = if needs_bash(line) or needs_bash(rival) {
     in_bash(stages.watched(line, codes))
   } else {
     in_shell(line)
@@ -64,14 +64,17 @@ fn parse_one(line: Str, rival: Str, codes: ExitCodes) -> Command {
 
 // The shell of such a line passes on no program's ending, so it can't turn a crash into a code.
 fn is_lone_exit_or_exec(line: Str) -> Bool {
-  is_exit_or_exec(line) and line.replace(">&", ">").find_in(separators) is none
+  is_exit_or_exec(line) and without_redirections(line).find_in(separators) is none
 }
+
+// Leaves out each & that's part of >& or &>, since those don't end a command.
+fn without_redirections(line: Str) -> Text { line.replace(">&", ">").replace("&>", ">") }
 
 const separators = ascii_set(";&|\n")
 
 // A step isn't timed, so its shell needn't match any other line's.
 pub fn parse_step(line: Str) -> Words {
-  if has_pipe(line) { in_bash(line) } else { in_shell(line) }
+  if needs_bash(line) { in_bash(line) } else { in_shell(line) }
 }
 
 fn in_shell(line: Str) -> Words { ["/bin/sh", "-c", "--", copy line] }

@@ -39,7 +39,7 @@ test "if either command has a |, both get bash with pipefail" {
   expect words(other, line) == [b, a]
 }
 
-test "a step always gets a shell, which is bash if its line has a |" {
+test "a step always gets a shell, which is bash if its line calls for it" {
   expect parse_step("make clean") == ["/bin/sh", "-c", "--", "make clean"]
   expect parse_step("a || b") == ["bash", "--norc", "-o", "pipefail", "-c", "--", "a || b"]
 }
@@ -68,6 +68,8 @@ test "a crash's code is only allowed where no shell could have made it of a cras
     ("old", "new", true),
     ("exec old", "new", true),
     ("exec old > out 2>&1", "a | b", true),
+    ("exec old &> out", "new", true),
+    ("exec > out &&> log old", "new", false),
     ("exit 139", "new", true),
     ("old > out", "new", false),
     ("old", "exec new", false),

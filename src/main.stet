@@ -86,8 +86,11 @@ fn Options.steps(self) -> [Steps; 2] {
   ]
 }
 
-fn Options.needs_bash(self) -> Bool {
-  commands.needs_bash(@a, @b) or @steps().any(own => own.needs_bash())
+// Begins the error for a bash that can't be run. It's empty if no line calls for bash.
+fn Options.why_bash(self) -> Str {
+  lines = @steps().flat_map(own => own.lines()) + [@a, @b]
+  if lines.any(commands.has_pipe) { return "a race with a | needs bash, for its pipefail: " }
+  if lines.any(commands.needs_bash) { "a race with a &> needs bash: " } else { "" }
 }
 
 fn exit_code(ending: Ending) -> u8 {
@@ -132,8 +135,8 @@ fn print(text: Str) {
 fn main() -> u8 {
   options = cli.read<Options>("fair-race") catch e { return cli.report(e) }
   run(options) catch e {
-    is_bash_missing = e is child.CannotStart { program: "bash", .. } and options.needs_bash()
-    context = if is_bash_missing { "a race with a | needs bash, for its pipefail: " } else { "" }
+    is_bash_missing = e is child.CannotStart { program: "bash", .. }
+    context = if is_bash_missing { options.why_bash() } else { "" }
     io.report(2, "fair-race: {system.unquoted_line("{context}{e}")}")
   }
 }

@@ -194,6 +194,16 @@ test "without bash, a race with a | says that it needs it, and any other race ru
   })
 }
 
+test "without bash, a command or a step with a &> says that it needs it" {
+  lines = each("'quick &> out' quick", "quick 'quick &> out'", "--check 'x &> out' slow quick")
+  with_tool(() => {
+    expect run_command("-m 2% {lines}") == CommandResult {
+      exit_code: 2,
+      stderr: "fair-race: a race with a &> needs bash: can't run bash: no such file or folder\n",
+    }
+  })
+}
+
 test "a signal kills the run in progress, gives the report so far, and then ends the program" {
   (signal, code): (unix.SignalKind, Int) =
     each((:hup, 129), (:int, 130), (:quit, 131), (:term, 143), (:xcpu, 152))

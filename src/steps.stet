@@ -7,9 +7,7 @@ import ./runs { Outcome }
 // One command's steps, as the user wrote them.
 pub data Steps { prepare: Text? = none, check: Text? = none }
 
-pub fn Steps.needs_bash(self) -> Bool {
-  [@prepare, @check].any(step => step is some(line) and commands.has_pipe(line))
-}
+pub fn Steps.lines(self) -> List<Text> { [@prepare, @check].filter_map(step => copy step) }
 
 // Returns none if the command or a step was cut short.
 pub fn run(command: Command, steps: Steps, timeout: Duration, cleaner: Reaper) -> Outcome? {
