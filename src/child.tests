@@ -2,6 +2,7 @@ import exec { FakeExec, FakeStreams, Orphan, Script, Scripts }
 import sim
 import system { FakeDisk }
 import unix { FakeProcess, FileControl, FileInfo }
+import ./percent { Percent }
 
 const own_file = "/proc/thread-self/schedstat"
 const child_file = "/proc/4000000/schedstat"  // The fake gives its first child this ID.
@@ -127,6 +128,58 @@ test "the wait of a subprocess counts, even if it's gone before the run ends" {
 
   // The leader's first 100 overlapped with the subprocess's wait, and its other 200 came later.
   expect outcome == :timed(Timing { elapsed: 55_000, waited: 8200 })
+}
+
+type Threads = Int where 1 <= it <= 200
+type ManyThreads = Int where 100 <= it <= 200
+type Turns = Int where 50 <= it <= 200
+
+// Plays a run whose threads take turns. In each, one thread works for 1 ms, and `waited` is added
+// to its wait. All the times are in microseconds.
+fn take_turns(threads: Threads, turns: Turns, length: Int, waited: Int) -> Timing {
+  sim.set_max_delay(0ms)  // The times are exact.
+  Fs.write_file(child_file, "0 0 1\n")
+
+  // A look costs 30 us for each thread, as it does on a real machine.
+  for _ in 0..200 {
+    for nanos in [0, 30_000 * threads] { Process.read_clock.answer_next(nanos) }
+  }
+
+  (outcome, _) = tasks.all(
+    () => run_script(Script { steps: [:sleep(turns * length * 1us)] }) catch _ { none },
+    () => {
+      for turn in 0..turns {
+        _ = tasks.sleep((length - Int(turn == 0)) * 1us)  // A turn ends just before any look.
+        taken = turn / threads + 1
+        Fs.write_file(
+          "/proc/4000000/task/{turn % threads + 1}/schedstat",
+          "{taken * 1_000_000} {taken * waited * 1000} 1\n",
+        )
+      }
+    },
+  )
+  some(:timed(timing)) = outcome else panic("the run should have had a time")
+  timing
+}
+
+test "a run that loses a third of its time or more is disturbed, however many threads take turns" (
+  threads: Threads,
+  turns: Turns,
+  extra_wait: u8,
+) {
+  waited = 500 + 10 * Int(extra_wait)
+  timing = take_turns(threads, turns, 1000 + waited, waited)
+  expect timing.is_disturbed(Percent { ppm: 50_000 })
+  expect timing.waited <= turns * waited
+}
+
+// On one processor, a thread that wakes the next often has to wait behind it, which costs no time.
+test "a run that's always at work isn't disturbed by its many threads' waits for each other" (
+  threads: ManyThreads,
+  turns: Turns,
+) {
+  timing = take_turns(threads, turns, 1000, 500)
+  expect not timing.is_disturbed(Percent { ppm: 50_000 })
 }
 
 type Ancestor = leader | orphan | exited_orphan | bystander
