@@ -33,6 +33,8 @@
 14. The list of `--allow-exit` never excuses a prepare step or a check.
 15. A time is that of the command that was asked for, plus at most a small fixed cost that both
     commands pay.
+16. A busy processor doesn't go unnoticed just because a command has many threads. README.md gives
+    the limit, for waits that can't be told from ones that overlapped.
 
 ## Other rules
 - A margin is a share of the faster command's time. With 0%, any consistent difference wins.

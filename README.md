@@ -102,6 +102,20 @@ sampled, at most every 10 ms and less often if there are many. Their waits after
 missed, and so is the whole wait of one that lives and dies between two samples. Nothing here sees a
 hypervisor's pauses, or contention for caches or disks, which count as noise.
 
+**Threads are taken to have waited in turn, as far as there was time.** The kernel doesn't say whether
+their waits overlapped. So between two samples, the waits are added up, to at most the time that
+passed less all the threads' processor time, and never to less than the longest one. That rule has a
+limit on each side:
+- Where the threads together keep a whole processor's worth of work going, only the longest wait
+  counts. So a busy processor can still go unnoticed if a command has many threads that take turns,
+  and runs several of them at once.
+- Threads that wake together and wait for each other, in a command that otherwise sleeps, count as
+  having waited in turn. Its pairs may be set aside on an idle machine, until `--max-wait` is raised.
+
+Samples take about 1% of a processor, so with 200 threads they're some 400 ms apart. Between the early
+ones, the runner also adds up the waits whenever the run has got four times as old. So that sum covers
+about a quarter or more of any run, however many threads it has.
+
 **The report ends with a warning if sampling saw too little** of a command: that is, if over its kept
 runs, more than half of its processor time was used after a thread's waits were last read, or by one
 that was never read. Expect it when the work is in subprocesses or other threads that each live for

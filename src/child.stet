@@ -108,7 +108,7 @@ fn time(
   }
 
   wait_after_start = waits.own_wait()
-  var watch = waits.Watch.new(Exec.pid(process)), pause = min_pause
+  var watch = waits.Watch.new(Exec.pid(process)), pause = min_pause, until_look = min_pause
   var wait_at_last_look = wait_after_start, used_by_orphans: Size = 0
   loop {
     time_left = timeout - (Clock.monotonic_micros() - started_at) * 1us
@@ -116,7 +116,17 @@ fn time(
     if time_left <= pause or tasks.is_canceled() { return none }
 
     wait_at_last_look = waits.own_wait()
-    pause = look(edit watch, edit used_by_orphans, process, cleaner)
+    age = Clock.monotonic_micros() - started_at
+    until_look -= pause
+    if until_look > 0s {
+      watch.peek(age, cleaner.leftovers(), () => Exec.has_ended(process))
+    } else {
+      until_look = look(edit watch, edit used_by_orphans, age, process, cleaner)
+    }
+
+    // With many threads, a whole run can pass between two looks. Peeks see at least a quarter of
+    // it.
+    pause = min(until_look, age * 3 * 1us)
   }
 
   // The clock counts whole microseconds, and no run takes none.
@@ -147,16 +157,18 @@ fn least_life(usage: waits.Usage, used: Size) -> Int {
 const min_pause = 10ms
 
 // Collects the run's waits so far, and then reaps its orphans, whose waits go with them.
-// Returns how long to pause before the next look, so that looking takes at most 1% of a processor.
+// `age` is the run's, in microseconds. Returns how long to leave until the next look, so that looks
+// take at most 1% of a processor.
 fn look(
   edit watch: waits.Watch,
   edit used_by_orphans: Size,
+  age: Int,
   process: exec.Child,
   cleaner: Reaper,
 ) -> Duration {
   nanos_before = Process.read_clock(:thread)
   orphans = cleaner.leftovers()
-  watch.look(orphans, () => Exec.has_ended(process))
+  watch.look(age, orphans, () => Exec.has_ended(process))
   if not orphans.is_empty() {
     used_by_orphans += cleaner.reap_exited(() => Exec.has_ended(process))
   }

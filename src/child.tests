@@ -126,8 +126,8 @@ test "the wait of a subprocess counts, even if it's gone before the run ends" {
     },
   )
 
-  // The leader's first 100 overlapped with the subprocess's wait, and its other 200 came later.
-  expect outcome == :timed(Timing { elapsed: 55_000, waited: 8200 })
+  // The leader's first 100 fits beside the subprocess's wait, and its other 200 came later.
+  expect outcome == :timed(Timing { elapsed: 55_000, waited: 8300 })
 }
 
 type Threads = Int where 1 <= it <= 200
@@ -223,14 +223,14 @@ test "a run that ends before the timeout has its exact time, wherever the looks 
     == :timed(Timing { elapsed: length * 1000, waited: 300 })
 }
 
-test "looking takes at most 1% of a processor" {
+test "looks take at most 1% of a processor, with a peek whenever the run gets four times as old" {
   sim.set_max_delay(0ms)  // The times below are exact.
 
-  // The first look is at 10 ms and costs 1 ms, so the second is at 110 ms.
-  (length, looks) = each((109ms, 1), (111ms, 2))
+  // The first look is at 10 ms and costs 1 ms, so the second is at 110 ms, after a peek at 40 ms.
+  (length, samples) = each((39ms, 1), (41ms, 2), (109ms, 2), (111ms, 3))
   for nanos in [0, 1_000_000] { Process.read_clock.answer_next(nanos) }
   _ = run_script(Script { steps: [:sleep(length)] })
-  expect Fs.list.calls.size == looks
+  expect Fs.list.calls.size == samples
 }
 
 test "a run whose wait can't be read is an error, and is still cleaned up" {
