@@ -40,6 +40,8 @@
 - A margin is a share of the faster command's time. With 0%, any consistent difference wins.
 - Any `|` or `&>` in a line calls for bash, even one that's quoted or is part of `||`. Bash is looked
   for in PATH alone, and doesn't read ~/.bashrc.
+- A plain command whose program isn't in PATH at the start ends the race before any step. If a
+  prepare step makes the program, name it by a path. If PATH isn't set, dash's default is searched.
 - A code in `--allow-exit` may have leading zeros, and is still decimal.
 - A line that exits with a listed code other than 0 fails if a stage of any of its pipelines crashed,
   even an earlier one's, or with `pipefail` off. With such a list, the line's own EXIT trap doesn't

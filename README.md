@@ -32,9 +32,10 @@ It exits with 0 for an answer, 1 if the budget ran out first, and 2 for an error
 run in progress and prints the report so far. Ctrl-Z suspends the runner, but not the command or the
 budget. That run is repeated afterward, unless it crashed.
 
-Each command is one argument. Plain words are run directly. If either command has shell syntax, such
-as quotes or a `>`, or begins with `exit` or `exec`, both are run by /bin/sh, and both times include
-its start. Their input and output are /dev/null. Three things to know about a shell line:
+Each command is one argument. Plain words are run directly, by the program that /bin/sh would find in
+PATH at the race's start, and that search isn't timed. If either command has shell syntax, such as
+quotes or a `>`, or begins with `exit` or `exec`, both are run by /bin/sh, and both times include its
+start. Their input and output are /dev/null. Three things to know about a shell line:
 - **If either line has a `|` or a `&>`, both are run by bash, with `pipefail` on.** A pipeline then
   fails when any stage does, with the code of the last stage to fail. So does `yes | head`, unless
   the line begins with `set +o pipefail;`, which the report suggests after a code of 141. Without

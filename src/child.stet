@@ -25,14 +25,39 @@ pub type Words = List<Text> where it.size > 0
 
 pub type ProcessOutcome = timed(Timing) | failed(Failure)
 
+// What dash searches if PATH isn't set.
+const default_path: Setting = "/usr/local/sbin:/usr/local/bin:/usr/sbin:/usr/bin:/sbin:/bin"
+
+// Returns the file that /bin/sh would run for `program`. A path is left as it is, and needn't exist
+// yet, since a prepare step may make it.
+pub fn find(program: Str) -> Text {
+  if program.has('/') { return program }
+
+  var cause: system.FsError = :missing
+  folders = Env.get("PATH") else default_path
+  for folder in folders.split(':') {
+    file = "{if folder.is_empty() { "." } else { folder }}/{program}"
+    exec.check_exists(exec.any_program(file)) catch e {
+      if e is :denied { cause = :denied }
+      continue
+    }
+
+    return file
+  }
+
+  fail CannotStart { program, cause }
+}
+
 // Returns none if the task was canceled, or ran out of time, before the command ended. `error` is
-// where its error output goes, and `allowed` has the codes with which it has worked.
+// where its error output goes, and `allowed` has the codes with which it has worked. `file` is its
+// program, if that has been found already. Otherwise the time includes the search.
 pub fn run(
   words: Words,
   timeout: Duration,
   cleaner: Reaper,
   error: exec.Stdio = :discard,
   allowed: ExitCodes = only_zero,
+  file: Text? = none,
 ) -> ProcessOutcome? {
   // Every way out of here, once the command has started, goes through the cleanup.
   claim after exec.start(_, _) returned :started(_) { Reaper.clean_up called }
@@ -53,12 +78,13 @@ pub fn run(
   claim before exec.start(_, start) { start.group is :new_group }
   claim if succeeds { Reaper.clean_up never failed }
 
-  command = exec.any_command(words)
+  command = exec.any_program(file else words[0], words[1..])
+  options = exec.Start { group: :new_group, error, argv0: system.any_setting(words[0]) }
   wait_before_start = waits.own_wait() catch io.Error { reason: :canceled, .. } { return none }
   started_at = Clock.monotonic_micros()
 
   // A `:tree` would clean up by itself, but its helper reaps the child before /proc can be read.
-  process = match exec.start(command, exec.Start { group: :new_group, error }) {
+  process = match exec.start(command, options) {
     :started(started) => started
     :not_runnable => fail CannotStart { program: words[0], cause: none }
     :failed(_) if tasks.is_canceled() => return none

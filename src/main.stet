@@ -18,7 +18,7 @@ import ./steps { Steps }
 import ./waits
 
 // No process is started without the cleanup that `child.run` promises.
-claim never uses programs except [child.run, Reaper.new]
+claim never uses programs except [child.run, child.find, Reaper.new]
 claim never uses exec.start except [child.run]
 
 // Nor is a command run without going through its steps.
@@ -106,6 +106,7 @@ fn run(options: Options) -> u8 {
   steps_by_side = options.steps()
   timeout = options.timeout else (options.budget / 4)
   waits.check_available()
+  files = programs.map(command => child.find(command.words[0]))
   cleaner = Reaper.new()
 
   var result = Race.new(options.rules())
@@ -114,7 +115,8 @@ fn run(options: Options) -> u8 {
   interrupts.stop_at_signal(() => {
     ending = sockets.receive_signals([:cont], resumes => result.run(side => {
       pauses.run_unpaused(resumes, () => {
-        steps.run(programs[Int(side)], steps_by_side[Int(side)], timeout, cleaner)
+        at = Int(side)
+        steps.run(programs[at], files[at], steps_by_side[at], timeout, cleaner)
       })
     }))
 

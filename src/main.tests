@@ -11,10 +11,10 @@ fn with_tool(scene: fn()) {
   scenarios.run(main, autostart: false, () => {
     sim.set_max_delay(0ms)  // The reports have exact times.
     Exec.only_scripts = true
-    Exec.register("quick", Script { steps: [:sleep(10ms)] })
-    Exec.register("slow", Script { steps: [:sleep(15ms)] })
-    Exec.register("fails", Script { code: 3 })
-    Exec.register("hangs", Script { steps: [:sleep(1h)] })
+    Exec.register("/bin/quick", Script { steps: [:sleep(10ms)] })
+    Exec.register("/bin/slow", Script { steps: [:sleep(15ms)] })
+    Exec.register("/bin/fails", Script { code: 3 })
+    Exec.register("/bin/hangs", Script { steps: [:sleep(1h)] })
 
     write_file("/proc/thread-self/schedstat", "1 0 1\n")
     write_file("/proc/self/status", "SigIgn:\t0000000000000000\n")
@@ -93,7 +93,7 @@ test "the report ends by warning of just the commands whose work was mostly unwa
     for at, job in jobs {
       label = ["A", "B"][at]
       used = Int(own) + early + job.late
-      Exec.register(label, Script {
+      Exec.register("/bin/{label}", Script {
         steps: [:sleep(if job.is_long { 15ms } else { 5ms })],
         resource_usage: (used / 3, used - used / 3, none),
       })
@@ -110,8 +110,8 @@ test "the report ends by warning of just the commands whose work was mostly unwa
 test "a run is hung after a quarter of the budget, unless --timeout says otherwise" {
   (options, timeout) = each(("", 15s), ("--budget 4s", 1s), ("--budget 4s --timeout 1.5s", 1.5s))
   with_tool(() => {
-    Exec.register("in-time", Script { steps: [:sleep(timeout - 1ms)] })
-    Exec.register("too-late", Script { steps: [:sleep(timeout + 1ms)] })
+    Exec.register("/bin/in-time", Script { steps: [:sleep(timeout - 1ms)] })
+    Exec.register("/bin/too-late", Script { steps: [:sleep(timeout + 1ms)] })
     report = run_command("-m 2% {options} in-time too-late").stdout
     expect report.contains("B failed in") and report.contains("still running at the timeout")
     expect not report.contains("A failed in")
@@ -178,6 +178,23 @@ test "exits with 2 for a command that never works" {
       exit_code: 2,
       stderr: "fair-race: can't run typo: no such file or folder\n",
     }
+  })
+}
+
+test "each program is searched for once, and one that's nowhere ends the race before any step" {
+  with_tool(() => {
+    Exec.register("/bin/sh", Script {})
+    expect run_command("-m 2% --prepare p quick typo").stderr
+      == "fair-race: can't run typo: no such file or folder\n"
+    expect Exec.calls.is_empty()
+
+    // It's in an earlier folder of PATH, but only once the race has begun.
+    runner = start_command("-m 2% slow quick")
+    _ = tasks.sleep(1ms)
+    searches = Exec.find.calls.size
+    Exec.register("/usr/bin/quick", Script { code: 3 })
+    expect runner.wait_for_exit(1s) == 0 and Exec.find.calls.size == searches
+    expect Exec.calls.all(words => words == ["/bin/slow"] or words == ["/bin/quick"])
   })
 }
 
@@ -425,7 +442,7 @@ test "with any mix of options, every run has just its own steps around it, and t
     starts = copy Exec.calls
     var expected = List<List<Text>>()
     for command in starts.filter(words => words[0] != "/bin/sh") {
-      is_a = command == ["slow"]
+      is_a = command == ["/bin/slow"]
       expected += prepare.starts("prepare", is_a) + [copy command] + check.starts("check", is_a)
     }
 
@@ -471,7 +488,10 @@ test "a run that the budget or a signal cuts short, in any part, is neither time
   is_signaled: Bool,
 ) {
   with_tool(() => {
-    for program in ["/bin/sh", "job"] { Exec.register(program, Script { steps: [:sleep(6ms)] }) }
+    for program in ["/bin/sh", "/bin/job"] {
+      Exec.register(program, Script { steps: [:sleep(6ms)] })
+    }
+
     cut_at = 2 * moment + 1  // An orphan from before the race would be spared.
     budget = if is_signaled { 1000 } else { cut_at }
     runner = start_command("-m 2% -w 0 -t 1s -b {budget}ms --prepare p --check c job job")
@@ -519,8 +539,8 @@ test "runs that exit with any mix of listed codes are checked, and reported as i
   with_tool(() => {
     register_step("verify", Script {})
     for (a, b) in codes.first_items(11) {
-      Exec.register_once("slow", Script { steps: [:sleep(15ms)], code: a })
-      Exec.register_once("quick", Script { steps: [:sleep(10ms)], code: b })
+      Exec.register_once("/bin/slow", Script { steps: [:sleep(15ms)], code: a })
+      Exec.register_once("/bin/quick", Script { steps: [:sleep(10ms)], code: b })
     }
 
     result = run_command("-m 2% --allow-exit 1-255 --check verify slow quick")
@@ -534,7 +554,7 @@ test "a pause repeats a run that exits with a listed code, as it does one that e
 ) {
   with_tool(() => {
     expected = run_command("-m 2% -w 0 slow quick")
-    Exec.register("slow", Script { steps: [:sleep(15ms)], code: 1 })
+    Exec.register("/bin/slow", Script { steps: [:sleep(15ms)], code: 1 })
     runner = start_command("-m 2% -w 0 --allow-exit 1 slow quick")
     suspend(runner, pauses)
     expect runner.wait_for_exit(1s) == 0 and runner.stdout() == expected.stdout

@@ -9,12 +9,18 @@ pub data Steps { prepare: Text? = none, check: Text? = none }
 
 pub fn Steps.lines(self) -> List<Text> { [@prepare, @check].filter_map(step => copy step) }
 
-// Returns none if the command or a step was cut short.
-pub fn run(command: Command, steps: Steps, timeout: Duration, cleaner: Reaper) -> Outcome? {
+// `file` is the command's program. Returns none if the command or a step was cut short.
+pub fn run(
+  command: Command,
+  file: Text,
+  steps: Steps,
+  timeout: Duration,
+  cleaner: Reaper,
+) -> Outcome? {
   spec command_at = Int(steps.prepare is not none)
 
   // The prepare step comes first, then the command and then the check, each with the whole timeout.
-  claim before child.run(words, limit, _, _, _) {
+  claim before child.run(words, limit, _, _, _, _) {
     at = child.run.calls.size
     limit == timeout
       and if at < command_at {
@@ -26,8 +32,13 @@ pub fn run(command: Command, steps: Steps, timeout: Duration, cleaner: Reaper) -
       }
   }
 
+  // The command's program is the one that was found for it, so no search for it is timed.
+  claim before child.run(_, _, _, _, _, found) {
+    if child.run.calls.size == command_at { found == file } else { found is none }
+  }
+
   // The list of exit codes serves the command, and never excuses a step.
-  claim before child.run(_, _, _, _, allowed) {
+  claim before child.run(_, _, _, _, allowed, _) {
     if child.run.calls.size == command_at {
       allowed == command.allowed
     } else {
@@ -36,7 +47,7 @@ pub fn run(command: Command, steps: Steps, timeout: Duration, cleaner: Reaper) -
   }
 
   // Nothing follows a part that failed, was cut short or couldn't be cleaned up.
-  claim before child.run(_, _, _, _, _) {
+  claim before child.run(_, _, _, _, _, _) {
     child.run never failed and every child.run returned part { part is some(:timed(_)) }
   }
 
@@ -56,7 +67,8 @@ pub fn run(command: Command, steps: Steps, timeout: Duration, cleaner: Reaper) -
     return :unprepared(failure)
   }
 
-  timing = match try child.run(command.words, timeout, cleaner, allowed: command.allowed) {
+  ran = try child.run(command.words, timeout, cleaner, allowed: command.allowed, file: file)
+  timing = match ran {
     :timed(finished) => finished
     :failed(failure) => return :failed(failure)
   }

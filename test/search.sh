@@ -77,9 +77,9 @@ race 2 -m 5% -w 0 --prepare 'cp tool made' ./made ./made
 expect_text "A $always exited with code 10."
 
 # The program is told its name as it was written.
-echo 'tr "\0" " " < /proc/$$/cmdline > name' > name.sh
+echo 'xargs -0 < /proc/$$/cmdline > name' > name.sh
 race 0 -m 10000% --max-wait 100% -w 0 'sh name.sh' true
-[ "$(cat name)" = 'sh name.sh ' ] || stop "the program was called $(cat name)"
+[ "$(cat name)" = 'sh name.sh' ] || stop "the program was called $(cat name)"
 
 # Bash is found in the same way, for a command and for a step.
 cp relative/tool relative/bash
