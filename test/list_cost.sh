@@ -12,3 +12,24 @@ expect_equal() {
 
 echo 'for ((i=0;i<30000;i++)); do :; done' > loop.sh
 expect_equal 20% '. ./loop.sh | cat' 'bash ./loop.sh | cat'
+
+# No kind of work is slowed, in a stage or in a rival that has no |. A bash of its own can't be
+# reached by the list, so that gives the true time.
+for work in ':' 'false' 'f' '((0))' 'true | false' '(false)' '. /dev/null'; do
+  case $work in *'|'* | '(f'*) count=40 ;; *) count=5000 ;; esac
+  echo "f() { :; }; for ((i=0;i<$count;i++)); do $work; done; true" > work.sh
+  expect_equal 60% '. ./work.sh | cat' 'bash work.sh | cat'
+  expect_equal 60% '. ./work.sh' 'bash work.sh | cat'
+done
+
+# Bash replaces itself with a line's last program, which saves a fork. A list doesn't take that from
+# either command, since its rival might not have had it to lose.
+echo 'cat /proc/$PPID/comm >> $1' > parent.sh
+for line in 'sh parent.sh seen' 'sh parent.sh seen "|"' 'cd .; sh parent.sh seen'; do
+  for list in 0 1; do
+    race 0 -m 10000% --max-wait 100% -w 0 --allow-exit $list "$line" 'true | true'
+    sort -u seen > parents.$list
+    rm seen
+  done
+  cmp -s parents.0 parents.1 || stop "the list gave its program another parent"
+done
