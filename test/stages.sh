@@ -27,3 +27,53 @@ do
   race 2 -m 5% -w 0 --allow-exit 0 "$line" true
   expect_text 'No answer: A failed every time.'
 done
+
+# The machine may be busy, so this keeps every pair that works.
+expect_both_work() {
+  race 0 -m 10000% --max-wait 100% -w 0 "$@"
+  expect_text ' 0 dropped for a failed run'
+}
+
+# The arguments are the list, the line, its code, and any further lines of the report.
+expect_failure() {
+  list=$1 failing=$2 ending="A $always exited with code $3."
+  shift 3
+  race 2 -m 5% -w 0 --allow-exit "$list" "$failing" true
+  expect_no_answer 'A failed every time' "$failing" true 5 "$ending" "$@"
+}
+
+# Every way that three stages can end. The line is timed just if each code is 0 or listed, and no
+# crash, and otherwise it has the last code that isn't.
+for first in 0 1 3 139; do for second in 0 1 127 139; do for third in 0 1 11 139; do
+  line= last_failure=
+  for code in $first $second $third; do
+    case $code in
+      139) stage='sh crash.sh' ;;
+      127) stage=./missing ;;
+      *) stage="sh ends.sh $code" ;;
+    esac
+    line=${line:+$line | }$stage
+    [ $code -le 1 ] || last_failure=$code
+  done
+
+  if [ -z "$last_failure" ]; then
+    expect_both_work --allow-exit 1,139 "$line" "$line"
+  else
+    expect_failure 1,139 "$line" $last_failure
+  fi
+done; done; done
+
+# Nothing that a plain pipeline, @, can have around it hides a stage's crash.
+for shape in '! @' 'time @' 'exec @' 'N=1 @' '@ # comment' '@ <<END' '@ \' '@ 2>&1' '@ &> log' \
+  '@ &>> log' '@ >| log' '@ | exit 1' '@ | exec false' '@ | trap : EXIT' '@ | [[ a == b ]]'
+do
+  expect_failure 1 "${shape%@*}sh crash.sh | grep -q zebra${shape#*@}" 139
+done
+
+# Any other line with a | is refused.
+for shape in 'true; @' '(@)' 'x=$(@)' 'x=`@`' '@ && true' '@ || exit 1' '@ & wait' '@ |& cat' \
+  '@ \>& true' 'f() { @; }; f' 'trap : EXIT; @' 'for _ in 1 2; do @; done' '@
+false'
+do
+  expect_refused "${shape%@*}sh crash.sh | grep -q zebra${shape#*@}" true
+done
