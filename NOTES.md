@@ -43,6 +43,8 @@
 - A plain command whose program isn't in PATH at the start ends the race before any step. If a
   prepare step makes the program, name it by a path. If PATH isn't set, dash's default is searched.
 - A code in `--allow-exit` may have leading zeros, and is still decimal.
+- With a list, a pipeline is refused for `<&`, `|&` and `\>&` too. The last has a `>&` in it, but bash
+  would put the pipeline in the background. If both commands are refused, the error names A.
 - A line that exits with a listed code other than 0 fails if a stage of any of its pipelines crashed,
   even an earlier one's, or with `pipefail` off. With such a list, the line's own EXIT trap doesn't
   run after a stage has crashed, and a subshell that then fails has the crash's code.

@@ -1,6 +1,6 @@
 // Turns the lines of the commands and their steps into programs and arguments.
 import ./child { Words }
-import ./exit_codes { ExitCodes }
+import ./exit_codes { ExitCodes, only_zero }
 import ./stages
 
 // What to start for a command, and the codes with which it has worked.
@@ -67,10 +67,25 @@ fn is_lone_exit_or_exec(line: Str) -> Bool {
   is_exit_or_exec(line) and without_redirections(line).find_in(separators) is none
 }
 
-// Leaves out each & that's part of >& or &>, since those don't end a command.
-fn without_redirections(line: Str) -> Text { line.replace(">&", ">").replace("&>", ">") }
+// Leaves out each & that's part of >& or &>, since those don't end a command. The one in \>& does.
+fn without_redirections(line: Str) -> Text {
+  line.replace(`\>`, "_").replace(">&", ">").replace("&>", ">")
+}
 
 const separators = ascii_set(";&|\n")
+
+// With a list, each stage's code has to be checked, and only a line's last pipeline can be. So this
+// names whatever could give a command another pipeline, even if it's quoted.
+pub fn why_refused(line: Str, codes: ExitCodes) -> Str? {
+  if codes == only_zero or not has_pipe(line) { return none }
+  if line.has(';') { return "a ;" }
+  if line.has('(') { return "a (" }
+  if line.has('`') { return "a backquote" }
+  if line.has('\n') { return "a newline" }
+  if line.contains("||") { return "a ||" }
+  if without_redirections(line).has('&') { return "an &, other than as >& or &>," }
+  none
+}
 
 // A step isn't timed, so its shell needn't match any other line's.
 pub fn parse_step(line: Str) -> Words {

@@ -7,6 +7,7 @@ import system
 import tasks
 import ./child
 import ./commands
+import ./evidence { Side }
 import ./exit_codes { ExitCodes, only_zero }
 import ./interrupts
 import ./pauses
@@ -101,7 +102,25 @@ fn exit_code(ending: Ending) -> u8 {
   }
 }
 
+data NotPlain { side: Side, line: Text, reason: Text }
+
+NotPlain is Shown {
+  fn text(self) -> Text {
+    "with --allow-exit, a command with a | has to be one plain pipeline, "
+      + "but {@side.label} has {@reason} in it: {@line}"
+  }
+}
+
+fn Options.check_pipelines(self) {
+  for (side, line) in [(Side.a, @a), (Side.b, @b)] {
+    if commands.why_refused(line, @allow_exit) is some(reason) {
+      fail NotPlain { side, line, reason }
+    }
+  }
+}
+
 fn run(options: Options) -> u8 {
+  options.check_pipelines()
   programs = commands.parse(options.a, options.b, options.allow_exit)
   steps_by_side = options.steps()
   timeout = options.timeout else (options.budget / 4)

@@ -533,6 +533,19 @@ test "a bad list of exit codes runs nothing, and the error names the option" {
   })
 }
 
+test "with a list, a command that isn't one plain pipeline runs nothing, and the error says why" {
+  (lines, label) = each(("'a; b | c' quick", "A"), ("'a | b' 'a; b | c'", "B"))
+  with_tool(() => {
+    expect run_command("-m 5% --allow-exit 1 --prepare p {lines}") == CommandResult {
+      exit_code: 2,
+      stderr: "fair-race: with --allow-exit, a command with a | has to be one plain pipeline, "
+        + "but {label} has a ; in it: a; b | c\n",
+    }
+
+    expect Exec.calls.is_empty()
+  })
+}
+
 test "runs that exit with any mix of listed codes are checked, and reported as if they gave 0" (
   codes: List<(u8, u8)>,
 ) {

@@ -68,19 +68,7 @@ expect_both_work --allow-exit 1-255 'sh ends.sh 128;' 'sh ends.sh 193;'
 expect_both_work --allow-exit 1-255 'sh ends.sh 145;' 'sh ends.sh 255;'
 expect_both_work --allow-exit 141 'yes | head -n 1' true
 
-# A later stage's listed code doesn't hide a crash, wherever the pipeline, @, is in its line.
-for shape in '@' 'true; (@) && true' '(@ && true)' 'x=$(@)' 'x=`@`' 'f() { @; }; f' \
-  'f() { @; }; f && true' '{ @; } | cat' '(@ || exit 2) | false' '@ || exit 1' '@ # comment' \
-  '@; code=$?; true; exit $code' 'set -eu; IFS=1; @' 'trap : EXIT; @; exit' 'trap : EXIT; @' \
-  'for _ in 1 2; do @; done' 'for _ in 1 2; do (@); done' 'for _ in 1 2; do @ && true; done'
-do
-  line="${shape%@*}cat words | cat | grep -q zebra${shape#*@}"
-  expect_both_work --allow-exit 1 "$line" "$line"
-  for stages in 'sh crash.sh | cat' 'true | sh crash.sh'; do
-    expect_failure 1 "${shape%@*}$stages | grep -q zebra${shape#*@}" 'exited with code 139'
-  done
-done
-
+# A later stage's listed code doesn't hide a crash. test/stages.sh has more.
 expect_failure 1-255 'sh crash.sh KILL | yes | head -n 1' 'exited with code 137'
 
 # The rival gets the same traps, for fairness, so bash outlives even a lone program.
@@ -88,6 +76,3 @@ expect_failure 1-255 'sh crash.sh' 'exited with code 139' 'true | false'
 
 # Looking for such a crash changes nothing else.
 expect_failure 1 'sh crash.sh | sh ends.sh 4' 'exited with code 4'
-expect_both_work --allow-exit 1 'sh crash.sh | cat || true' 'yes | head -n 1 | grep -q zebra'
-expect_both_work --allow-exit 1 'sleep 9 & sleep 0.01; kill $!; wait $!; true | false' true
-expect_both_work --allow-exit 7 'false | true; [ "$? ${PIPESTATUS[*]} $0 $#" = "1 1 0 bash 0" ]' true
