@@ -1,15 +1,10 @@
 # Notes
 
 ## Open questions
-- **Should `--allow-exit` excuse a crash that a shell turns into a listed code?** Here it doesn't.
-  The ticket says that a listed code works with or without a shell, but doesn't lift rule 5. So
-  the rule wins in two cases:
-  - A shell exits with 128 + N when signal N kills its program. Such a code fails even if it's
-    listed, and even if the program chose it, since the two look the same. A broken pipe, 141,
-    isn't taken for a crash.
-  - `./crashes | grep x` exits with grep's 1. It fails even if 1 is listed, with the crash's code.
-
-  README.md lists the lines that can still hide a crash from the runner.
+- **Should a busy processor be noticed when many threads take turns, and several run at once?** Here
+  it may not be. The ticket asks for one simple rule where it can't be known whether threads waited
+  together, and README.md gives the rule and its limit. Adding up those waits too would leave some
+  races on an idle machine with no answer.
 
 ## Rules that must always hold
 1. A command raced against itself wins no more often than the error rate, however long the race.
@@ -35,6 +30,8 @@
     commands pay.
 16. A busy processor doesn't go unnoticed just because a command has many threads. README.md gives
     the limit, for waits that can't be told from ones that overlapped.
+17. With a list, a pipeline never counts as a timing if a stage crashed, or exited with a code that's
+    neither 0 nor listed. A shell's code for a crash is never excused, even if it's listed.
 
 ## Other rules
 - A margin is a share of the faster command's time. With 0%, any consistent difference wins.
@@ -45,9 +42,8 @@
 - A code in `--allow-exit` may have leading zeros, and is still decimal.
 - With a list, a pipeline is refused for `<&`, `|&` and `\>&` too. The last has a `>&` in it, but bash
   would put the pipeline in the background. If both commands are refused, the error names A.
-- A line that exits with a listed code other than 0 fails if a stage of any of its pipelines crashed,
-  even an earlier one's, or with `pipefail` off. With such a list, the line's own EXIT trap doesn't
-  run after a stage has crashed, and a subshell that then fails has the crash's code.
+- With a list, a pipeline's own code has to be allowed as well as its stages', which matters after a
+  `!`. If all of its stages are bash's `[[ ]]` tests, only its own code is checked.
 - The race ends with exit code 2 once a command has failed five times without ever working. One that
   has worked is tried until the budget ends.
 - A program or a step's shell that can't be started, a kernel that doesn't give scheduler statistics

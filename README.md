@@ -55,18 +55,25 @@ that exits with a listed code has worked, just as with 0. The list serves both c
 warm-ups too, but steps still have to exit with 0. Keep it short: `1-255` also times a shell's
 "not found", which is 127.
 
-**The list isn't meant to excuse a crash,** so there are two exceptions:
-- **Under a shell, a code that could mean a kill still fails.** A shell exits with 128 + N when signal
-  N kills its program. That's 129 to 192, apart from 141, a broken pipe, and 145 to 151 and 156,
-  whose signals don't kill. To allow such a code, write `exec ./new > out`, with no other command in
-  the line. The list also holds in full for a lone `exit`, and in a race with no shell. There, a
-  script that passes on its own program's crash as a listed code is timed.
-- **A line fails if a stage of its pipeline crashed,** though a later stage gave a listed code, as in
-  `./crashes | grep x`. To see that, a race with a `|` and a list has bash set traps before both
-  lines. Both times include that, about a millisecond, and bash stays as the parent of even a lone
-  program. A line can still hide such a crash: by setting traps of its own, by running the pipeline
-  in the background, by a later `exec`, or, if the line has a loop, by testing the pipeline with
-  `&&`, `||`, `!` or a condition. The traps look less often in such a line, so as not to slow the loop.
+**Under a shell, a code that could mean a kill still fails,** even if it's listed. A shell exits with
+128 + N when signal N kills its program. That's 129 to 192, apart from 141, a broken pipe, and 145 to
+151 and 156, whose signals don't kill. To allow such a code, write `exec ./new > out`, with no other
+command in the line. The list also holds in full for a lone `exit`, and in a race with no shell.
+There, a script that passes on its own program's crash as a listed code is timed.
+
+**A command with a `|` has to be one plain pipeline,** if the list has a code other than 0:
+- If its line also has `;`, `(`, a backquote, a newline, `||`, or an `&` that isn't part of `>&` or
+  `&>`, even quoted, the race is refused before anything is run, with exit code 2.
+- Its run works only if every stage exits with 0 or a listed code. If not, it fails with the code of
+  the last stage that didn't. So `./crashes | grep x` fails, and `yes | head` needs 141 in the list.
+- The check adds about 0.2 ms to both commands' times, whatever they do.
+- **A script's own pipelines aren't seen,** nor those inside `sh -c` or `eval`. There, a later stage's
+  listed code can hide a crash.
+
+This rule doesn't touch steps, commands with no `|`, or races with no list. To race any other line, do
+without the list, and allow the code where it's expected:
+
+    tmp/fair-race --margin 5% './old | { grep x || [ $? = 1 ]; }' './new | { grep x || [ $? = 1 ]; }'
 
 ## Steps before and after each run
 A job that changes its own files needs them put back, and a build shouldn't win by being wrong. This

@@ -25,6 +25,12 @@ pub fn has_pipe(line: Str) -> Bool { line.has('|') }
 // not have that option. It may also read &> as & and then >, and leave the work in the background.
 pub fn needs_bash(line: Str) -> Bool { has_pipe(line) or line.contains("&>") }
 
+// Whether each stage of this command has to exit with 0 or a listed code. Without a list,
+// `pipefail` sees to that.
+pub fn has_checked_stages(line: Str, codes: ExitCodes) -> Bool {
+  codes != only_zero and has_pipe(line)
+}
+
 // A shell takes time to start, so it's avoided if possible, and otherwise both commands pay for it.
 pub fn parse(a: Str, b: Str, codes: ExitCodes) -> [Command; 2] {
   require not a.is_blank() and not b.is_blank()
@@ -52,13 +58,17 @@ fn parse_one(line: Str, rival: Str, codes: ExitCodes) -> Command {
     return Command { words: split(line), allowed: codes }
   }
 
-  words = if needs_bash(line) or needs_bash(rival) {
-    in_bash(stages.watched(line, codes))
+  allowed = if is_lone_exit_or_exec(line) { codes } else { codes.without_crashes() }
+  words = if has_checked_stages(line, codes) {
+    in_bash(stages.checked(line, allowed))
+  } else if has_checked_stages(rival, codes) {
+    in_bash(stages.unchecked(line, allowed))
+  } else if needs_bash(line) or needs_bash(rival) {
+    in_bash(line)
   } else {
     in_shell(line)
   }
 
-  allowed = if is_lone_exit_or_exec(line) { codes } else { codes.without_crashes() }
   Command { words, allowed }
 }
 
@@ -74,10 +84,10 @@ fn without_redirections(line: Str) -> Text {
 
 const separators = ascii_set(";&|\n")
 
-// With a list, each stage's code has to be checked, and only a line's last pipeline can be. So this
-// names whatever could give a command another pipeline, even if it's quoted.
+// Only the stages of a line's last pipeline can be checked. So this names whatever could give such
+// a command another pipeline, even if it's quoted.
 pub fn why_refused(line: Str, codes: ExitCodes) -> Str? {
-  if codes == only_zero or not has_pipe(line) { return none }
+  if not has_checked_stages(line, codes) { return none }
   if line.has(';') { return "a ;" }
   if line.has('(') { return "a (" }
   if line.has('`') { return "a backquote" }

@@ -113,3 +113,8 @@ test "a pipeline is accepted just if each | stands alone, and each & is beside a
 
   expect (why_refused("{spell(pieces)} | b", ExitCodes { listed: [1] }) is none) == is_plain
 }
+
+test "a list changes how the commands are run only if one of them has a |" {
+  (a, b) = (each("old", "old > out", "old &> out"), each("new", "new; exit 1", "new &> out"))
+  expect parse(a, b, ExitCodes { listed: [1] }).map(command => command.words) == words(a, b)[..]
+}

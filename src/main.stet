@@ -139,7 +139,7 @@ fn run(options: Options) -> u8 {
       })
     }))
 
-    print(report.write(result, ending, [options.a, options.b], steps_by_side))
+    print(report.write(result, ending, [options.a, options.b], steps_by_side, options.allow_exit))
     exit_code(ending)
   })
 }

@@ -1,16 +1,24 @@
 // Puts the result of a race into words.
 import printf
 import unicode
-import ./commands { has_pipe }
+import ./commands { has_checked_stages, has_pipe }
 import ./evidence { Elapsed, Estimate, Side, Verdict, gap, median }
+import ./exit_codes { ExitCodes }
 import ./percent { Percent, million }
 import ./race { Ending, Health, Race }
 import ./runs { Failure }
 import ./steps { Steps }
 import ./tally { Tally }
 
-// `commands` and `steps` are A's and B's, as the user wrote them.
-pub fn write(result: Race, ending: Ending, commands: [Text; 2], steps: [Steps; 2]) -> Text {
+// `commands` and `steps` are A's and B's, as the user wrote them, and `codes` is --allow-exit's
+// list.
+pub fn write(
+  result: Race,
+  ending: Ending,
+  commands: [Text; 2],
+  steps: [Steps; 2],
+  codes: ExitCodes,
+) -> Text {
   var lines: List<Text> = [
     headline(ending, result.rules.margin),
     estimate_line(result),
@@ -25,7 +33,10 @@ pub fn write(result: Race, ending: Ending, commands: [Text; 2], steps: [Steps; 2
     failure = health.last_failure else continue
     lines.push(failure_line(side, health, failure))
     failed_line: Text? = if health.was_check { steps[Int(side)].check } else { commands[Int(side)] }
-    if is_broken_pipe(failed_line, failure) { lines.push(broken_pipe_line) }
+    if is_broken_pipe(failed_line, failure) {
+      needs_listing = not health.was_check and has_checked_stages(commands[Int(side)], codes)
+      lines.push(if needs_listing { unlisted_broken_pipe_line } else { broken_pipe_line })
+    }
   }
 
   if ending is :unprepared(cause) {
@@ -202,6 +213,9 @@ fn is_broken_pipe(line: Text?, failure: Failure) -> Bool {
 
 const broken_pipe_line =
   `Code 141 usually means a broken pipe. To allow that, begin the line with "set +o pipefail;".`
+
+const unlisted_broken_pipe_line =
+  "Code 141 usually means a broken pipe. To allow that, add 141 to --allow-exit."
 
 // A median can't see a command that's very slow now and then, so this says when the means disagree.
 fn average_line(result: Race, verdict: Verdict) -> Text? {

@@ -9,6 +9,7 @@ fn report_on(
   margin: Size = 20_000,
   lines: [Text; 2] = ["./old", "./new --fast"],
   steps: [Steps; 2] = [Steps {}, Steps {}],
+  codes: ExitCodes = ExitCodes {},
 ) -> Text {
   var runs_so_far = 0
   var result = Race.new(Rules {
@@ -25,7 +26,7 @@ fn report_on(
     if side is :a { a } else { b }
   })
 
-  write(result, ending, lines, steps)
+  write(result, ending, lines, steps, codes)
 }
 
 test "a winner" {
@@ -174,6 +175,27 @@ test "the failure line and its hint go by the last to fail, be it the command or
   }
 
   expect text.ends_with(expected)
+}
+
+test "with a list, the hint for a command's broken pipe is to list 141, but a step's is as ever" {
+  broken: Failure = :exited(141)
+  (outcome, command, hint): (Outcome, Text, Text) = each(
+    (
+      :failed(broken),
+      "a | b",
+      "Code 141 usually means a broken pipe. To allow that, add 141 to --allow-exit.\n",
+    ),
+    (:failed(broken), "old", ""),
+    (:failed_check(broken), "a | b", pipe_hint),
+    (:unprepared(broken), "a | b", pipe_hint),
+  )
+  text = report_on(
+    [(outcome, took(1000))],
+    lines: [command, "c | d"],
+    steps: [Steps { prepare: "e | f", check: "g | h" }, Steps {}],
+    codes: ExitCodes { listed: [1] },
+  )
+  expect text.ends_with("exited with code 141.\n{hint}")
 }
 
 test "a failed prepare step comes after the failures and before the warning, with its own hint" {

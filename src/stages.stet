@@ -1,23 +1,28 @@
-// Keeps a listed exit code from hiding a crash in a pipeline. Bash gives a pipeline the code of its
-// last stage to fail, so `./crashes | grep x` exits with grep's 1. Only bash sees the other stages'
-// codes, so the traps in watch_stages.bash read them.
-import ./exit_codes { ExitCodes, is_crash_in_shell, only_zero }
+// Keeps a listed exit code from hiding how a pipeline's other stages ended. Bash gives a pipeline
+// the code of its last stage to fail, so `./crashes | grep x` exits with grep's 1. Only bash sees
+// the other codes, so it checks them as it exits.
+import ./exit_codes { ExitCodes }
 
-const traps: Str = embed "watch_stages.bash"
-const crashes = ExitCodes { listed: List.filled_by(256, code => code).filter(is_crash_in_shell) }
-
-// Returns a script for bash that runs `line`. If a stage crashed, it exits with the crash's code in
-// place of a listed one.
-pub fn watched(line: Str, listed: ExitCodes) -> Text {
-  if listed == only_zero { return line }
-
-  // Only DEBUG sees every pipeline, but it comes before each command, and would slow a loop.
-  events = if has_loop(line) { "ERR RETURN" } else { "ERR RETURN DEBUG" }
-  "_race_allowed=,{listed}, _race_crashes=,{crashes}, _race_events='{events}'\n{traps}{line}"
+// Returns a script for bash that runs `line`, which is one plain pipeline. If a stage's code isn't
+// allowed, it exits with the last such code.
+pub fn checked(line: Str, allowed: ExitCodes) -> Text {
+  script(line, allowed, `trap "$_race_check" EXIT`)
 }
 
-const word_breaks = ascii_set(" \t\n;&|()<>`")
+// The same for the rival of such a line, if it has no |. It makes the check at the start, when
+// there's nothing to find, so that both commands pay for one.
+pub fn unchecked(line: Str, allowed: ExitCodes) -> Text {
+  script(line, allowed, `eval "$_race_check"`)
+}
 
-fn has_loop(line: Str) -> Bool {
-  ["do", "done"].all(word => line.split_in(word_breaks).has(word))
+const check = `for _race_code in "${PIPESTATUS[@]}"; do `
+  + `[[ $_race_allowed == *,$_race_code,* ]] || _race_failure=$_race_code; done; `
+  + `[[ ! $_race_failure ]] || exit $_race_failure`
+
+// Bash replaces itself with a lone program, unless it has an EXIT trap, and the fork would cost
+// half a millisecond that a pipeline doesn't pay. So `action` waits for the line's first command,
+// by when bash has made that choice. No trap runs between the line's commands.
+fn script(line: Str, allowed: ExitCodes, action: Str) -> Text {
+  "_race_allowed=,0,{allowed}, _race_failure= _race_check='{check}'; "
+    + "trap 'trap - DEBUG; {action}' DEBUG\n{line}"
 }

@@ -70,9 +70,7 @@ expect_both_work --allow-exit 141 'yes | head -n 1' true
 
 # A later stage's listed code doesn't hide a crash. test/stages.sh has more.
 expect_failure 1-255 'sh crash.sh KILL | yes | head -n 1' 'exited with code 137'
-
-# The rival gets the same traps, for fairness, so bash outlives even a lone program.
-expect_failure 1-255 'sh crash.sh' 'exited with code 139' 'true | false'
-
-# Looking for such a crash changes nothing else.
 expect_failure 1 'sh crash.sh | sh ends.sh 4' 'exited with code 4'
+
+# Bash still replaces itself with a rival's lone program.
+expect_failure 1-255 'sh crash.sh' 'was killed by SIGSEGV' 'true | false'

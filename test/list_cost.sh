@@ -12,6 +12,7 @@ expect_equal() {
 
 echo 'for ((i=0;i<30000;i++)); do :; done' > loop.sh
 expect_equal 20% '. ./loop.sh | cat' 'bash ./loop.sh | cat'
+expect_equal 5% 'echo " do done " | cat' 'echo " to dine " | cat'
 
 # No kind of work is slowed, in a stage or in a rival that has no |. A bash of its own can't be
 # reached by the list, so that gives the true time.

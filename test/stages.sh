@@ -64,8 +64,9 @@ for first in 0 1 3 139; do for second in 0 1 127 139; do for third in 0 1 11 139
 done; done; done
 
 # Nothing that a plain pipeline, @, can have around it hides a stage's crash.
-for shape in '! @' 'time @' 'exec @' 'N=1 @' '@ # comment' '@ <<END' '@ \' '@ 2>&1' '@ &> log' \
-  '@ &>> log' '@ >| log' '@ | exit 1' '@ | exec false' '@ | trap : EXIT' '@ | [[ a == b ]]'
+for shape in '! @' 'time @' 'exec @' 'N=1 @' '@ # comment' '@ <<END' '@ | true \' '@ 2>&1' \
+  '@ &> log' '@ &>> log' '@ >| log' '@ | exit 1' '@ | exec false' '@ | trap : EXIT' \
+  '@ | [[ a == b ]]'
 do
   expect_failure 1 "${shape%@*}sh crash.sh | grep -q zebra${shape#*@}" 139
 done
@@ -77,3 +78,39 @@ false'
 do
   expect_refused "${shape%@*}sh crash.sh | grep -q zebra${shape#*@}" true
 done
+
+a='cat words 2>&1 | grep -E "zebra|yak" &> /dev/null' b='./missing | grep zebra'
+race 2 -m 5% -w 0 --allow-exit 1 "$a" "$b"
+expect_no_answer 'B failed every time' "$a" "$b" 5 "B $always exited with code 127."
+
+# A step and a command with no | are left alone.
+a='true; exit 1' b='sh ends.sh 3 | sh ends.sh 101 | grep zebra'
+race 2 -m 5% -w 0 --allow-exit 1 --check 'true; echo x | cat' "$a" "$b"
+expect_no_answer 'B failed every time' "$a" "$b" 5 "B $always exited with code 101."
+
+for line in '! false' 'sleep 9 & sleep 0.01; kill $!; wait $!; exit 7' '(exit 3); true' \
+  'trap "exit 7" EXIT; false' '[ "$? $0 $# $(trap)" = "0 bash 0 " ]'
+do
+  expect_both_work --allow-exit 7 "$line" 'true | true'
+done
+
+# A broken pipe has to be listed too.
+a='yes | head -n 1 | grep zebra' b='sh ends.sh 1 | cat'
+race 2 -m 5% -w 0 --allow-exit 1 "$a" "$b"
+expect_no_answer 'A failed every time' "$a" "$b" 5 "A $always exited with code 141." \
+  'Code 141 usually means a broken pipe. To allow that, add 141 to --allow-exit.'
+expect_both_work --allow-exit 1,141 "$a" "$b"
+
+a='sh ends.sh 152 | grep zebra' b='sh ends.sh 153 | cat'
+race 2 -m 5% -w 0 --allow-exit 1,152,153 "$a" "$b"
+expect_no_answer 'A failed every time' "$a" "$b" 5 \
+  "A $always exited with code 152." "B $always exited with code 153."
+
+# The line's own code has to be allowed, as well as its stages'. A quoted | makes just one stage.
+expect_failure 3 '! true | true' 1
+expect_failure 1 'sh ends.sh 3 "|"' 3
+expect_failure 1,139 'sh crash.sh "|" > log' 139
+
+# README.md's way to do without a list.
+expect_both_work 'cat words | { grep zebra || [ $? = 1 ]; }' true
+expect_failure 0 'sh crash.sh | { grep zebra || [ $? = 1 ]; }' 139
