@@ -147,7 +147,7 @@ process dies with it. A second Ctrl-C cuts the cleanup short.
 The proofs take the kernel's answers on trust. They don't show that the program never panics, or
 that a race gets as far as an answer, which is only tested. Two more gaps apply throughout:
 - For a shell line, the proofs only cover how the shell itself ended. Noticing a crash inside the
-  line is only tested, and some are missed. REVIEWS.md has examples.
+  line is only tested, and the sections above say which are missed.
 - Single runs and the race's use of them are proved separately. That each run's result reaches the
   race unchanged is only tested.
 
@@ -169,6 +169,10 @@ Within those limits, these rules are proved:
 - **A run isn't set aside for being slow.** One that waited no more than the limit isn't called
   disturbed, and taking longer with the same wait never makes it so. Measuring the time and the wait
   is only tested.
+- **Threads' waits are added up by the rule above.** Between two samples, waits that fit in the time
+  to spare count in full, however many threads share them. The result is never less than the longest
+  wait, or more than their sum, and with no time to spare it's just the longest. Reading the threads,
+  working out the time to spare, and the extra sums early in a run are only tested.
 - **Only clean pairs count.** Warm-ups never do. A later pair adds to the times and the estimate
   exactly when both of its runs finished undisturbed. A run only has a time if it was seen to end,
   and the cleanup found that it exited with 0 or a listed code. The timeout, that a run which is cut
@@ -200,11 +204,12 @@ Within those limits, these rules are proved:
 
 ## What's only tested
 The rest is only tested, including the options and their defaults, which command line is run for A
-and for B, which shell runs a command or a step and where its output goes, that a crash in a pipeline
-fails its line, and the report. The tests in src/ check the interval's coverage and the races on
+and for B, which program is found in PATH, which shell runs a command or a step and where its output
+goes, which pipelines are refused, that a stage's crash or unlisted code fails its line, what a list
+adds to a time, and the report. The tests in src/ check the interval's coverage and the races on
 simulated noise, and run the whole program on a simulated machine. The scripts in test/ use real
-processes that crash, hang, leave their group three generations deep, compete for a processor and
-end too soon to be sampled. They also suspend the runner, and send it each fatal signal that it can
-catch.
+processes that crash, hang, leave their group three generations deep, compete for a processor, take
+turns in hundreds of threads and end too soon to be sampled. They also suspend the runner, and send
+it each fatal signal that it can catch. slow/threads.sh needs an idle machine, so it's run by hand.
 
 The ranges of the options are checked at run time, and so is that the kernel reports its waits.

@@ -31,6 +31,8 @@ const default_path: Setting = "/usr/local/sbin:/usr/local/bin:/usr/sbin:/usr/bin
 // Returns the file that /bin/sh would run for `program`. A path is left as it is, and needn't exist
 // yet, since a prepare step may make it.
 pub fn find(program: Str) -> Text {
+  claim never uses programs except [exec.check_exists]
+
   if program.has('/') { return program }
 
   var cause: system.FsError = :missing
