@@ -170,9 +170,9 @@ Within those limits, these rules are proved:
   disturbed, and taking longer with the same wait never makes it so. Measuring the time and the wait
   is only tested.
 - **Threads' waits are added up by the rule above.** Between two samples, waits that fit in the time
-  to spare count in full, however many threads share them. The result is never less than the longest
-  wait, or more than their sum, and with no time to spare it's just the longest. Reading the threads,
-  working out the time to spare, and the extra sums early in a run are only tested.
+  to spare count in full, however many threads share them. Otherwise the result is that time, or
+  the longest wait if that's more. Reading the threads, working out the time to spare, and the extra
+  sums early in a run are only tested.
 - **Only clean pairs count.** Warm-ups never do. A later pair adds to the times and the estimate
   exactly when both of its runs finished undisturbed. A run only has a time if it was seen to end,
   and the cleanup found that it exited with 0 or a listed code. The timeout, that a run which is cut

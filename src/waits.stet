@@ -113,8 +113,9 @@ fn delay(waits: [Size], spare: Int) -> Size {
   claim every wait in waits { wait <= result }
   claim result <= waits.sum()
 
-  // A command that was at work throughout isn't charged for its threads' waits for each other.
-  claim if spare <= 0 { result == 0 or waits.has(result) }
+  // Only one thread's own wait can go beyond the time to spare. So a command that was at work
+  // throughout isn't charged for the sum of its threads' waits for each other.
+  claim result <= max(spare, 0) or waits.has(result)
 
   max(waits.max() else 0, min(waits.sum(), spare))
 }
