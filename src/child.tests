@@ -140,8 +140,8 @@ fn take_turns(threads: Threads, turns: Turns, length: Int, waited: Int) -> Timin
   sim.set_max_delay(0ms)  // The times are exact.
   Fs.write_file(child_file, "0 0 1\n")
 
-  // A look costs 30 us for each thread, as it does on a real machine.
-  for _ in 0..200 {
+  // A look costs 30 us for each thread, as it does on a real machine. The first is at 10 ms.
+  for _ in 0..(turns * length - 10_000).ceil_div(max(3000 * threads, 10_000)) {
     for nanos in [0, 30_000 * threads] { Process.read_clock.answer_next(nanos) }
   }
 
