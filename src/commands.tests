@@ -118,3 +118,16 @@ test "a list changes how the commands are run only if one of them has a |" {
   (a, b) = (each("old", "old > out", "old &> out"), each("new", "new; exit 1", "new &> out"))
   expect parse(a, b, ExitCodes { listed: [1] }).map(command => command.words) == words(a, b)[..]
 }
+
+// Otherwise the rival would win by the time that the check takes.
+test "with a list, the rival of a line with a | pays for the same check of stages" {
+  (line, rival) = (each(`/bin/true "|"`, "a | b"), each(`/bin/true "x"`, "new", "new &> out"))
+  listed = ExitCodes { listed: [1] }
+  [a, b] = parse(line, rival, listed)
+  expect parse(rival, line, listed) == [b, a]
+
+  (setup, _) = a.words[6].cut('\n')
+  at_exit = `trap "$_race_check" EXIT`
+  expect setup.contains("PIPESTATUS") and setup.contains(at_exit)
+  expect b.words == a.words[..6] + ["{setup.replace(at_exit, `eval "$_race_check"`)}\n{rival}"]
+}

@@ -34,3 +34,7 @@ for line in 'sh parent.sh seen' 'sh parent.sh seen "|"' 'cd .; sh parent.sh seen
   done
   cmp -s parents.0 parents.1 || stop "the list gave its program another parent"
 done
+
+# The rival of a line with a | really makes the check of stages, whose loop leaves this variable set.
+race 0 -m 10000% --max-wait 100% -w 0 --allow-exit 1 '/bin/true "|"' 'echo "$_race_code" >> checked'
+[ "$(sort -u checked)" = 0 ] || stop "B didn't make the check in every run"
