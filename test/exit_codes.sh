@@ -4,17 +4,8 @@ set -eu
 
 . "$(dirname "$0")/helpers.sh"
 
-race 2 -m 5% -w 0 'exec true' 'exec false'
-expect_no_answer 'B failed every time' 'exec true' 'exec false' 5 "B $always exited with code 1."
+expect_failure B 'exited with code 1' 'exec true' 'exec false'
 
-# The machine may be busy, so this keeps every pair that works.
-expect_both_work() {
-  race 0 -m 10000% --max-wait 100% -w 0 "$@"
-  expect_text ' 0 dropped for a failed run'
-}
-
-printf 'ant\nbee\n' > words
-echo ant > fewer
 expect_both_work --allow-exit 1 'diff words fewer' 'diff --minimal words fewer'
 
 race 2 -m 5% --allow-exit 1 'grep -q zebra words' 'grep -q zebra missing'
@@ -27,9 +18,8 @@ echo >> $1.log
 shift $(wc -l < $1.log)
 exit $1
 END
-a='sh next.sh a 2 6 7 2 6' b='sh next.sh b 0 1 3 4 5'
-race 2 -m 5% -w 0 --allow-exit 3-5,1,4 "$a" "$b"
-expect_no_answer 'A failed every time' "$a" "$b" 5 "A $always exited with code 6."
+expect_failure A 'exited with code 6' \
+  --allow-exit 3-5,1,4 'sh next.sh a 2 6 7 2 6' 'sh next.sh b 0 1 3 4 5'
 
 rm a.log
 a='sh next.sh a 12 1 12 2 12 > unseen'
@@ -39,26 +29,19 @@ expect_no_answer 'B failed every time' "$a" 'exit 13' 5 \
   "B $always exited with code 13."
 
 # The list excuses no step.
-race 2 -m 5% -w 0 --allow-exit 1 --check-a true --check-b 'exit 1' false false
-expect_no_answer 'B failed every time' false false 5 \
-  "B $always didn't pass its check, which exited with code 1."
+expect_failure B "didn't pass its check, which exited with code 1" \
+  --allow-exit 1 --check-a true --check-b 'exit 1' false false
 
 race 2 -m 5% --allow-exit 3 --prepare-a 'exit 3' true true
 expect_no_answer 'A could not be prepared' true true 0 'The step to prepare A exited with code 3.'
 
-# Nor does it excuse a crash. The arguments are the list, the line, how it fails, and any rival.
-expect_failure() {
-  race 2 -m 5% -w 0 --allow-exit "$1" "$2" "${4-true}"
-  expect_no_answer 'A failed every time' "$2" "${4-true}" 5 "A $always $3."
-}
-
-echo 'ulimit -c 0; kill -${1-SEGV} $$' > crash.sh
-echo 'exit $1' > ends.sh
-expect_failure 1-255 'sh crash.sh' 'was killed by SIGSEGV'
-expect_failure 1-255 'exec sh crash.sh' 'was killed by SIGSEGV'
+# Nor does it excuse a crash.
+expect_failure A 'was killed by SIGSEGV' --allow-exit 1-255 'sh crash.sh' true
+expect_failure A 'was killed by SIGSEGV' --allow-exit 1-255 'exec sh crash.sh' true
 for signal in 6 9 11 15 64; do
-  expect_failure 1-255 "sh crash.sh $signal && true" "exited with code $((128 + signal))"
-  expect_failure 1-255 "sh crash.sh $signal | cat" "exited with code $((128 + signal))"
+  how="exited with code $((128 + signal))"
+  expect_failure A "$how" --allow-exit 1-255 "sh crash.sh $signal && true" true
+  expect_failure A "$how" --allow-exit 1-255 "sh crash.sh $signal | cat" true
 done
 
 # These high codes aren't crashes.
@@ -69,8 +52,8 @@ expect_both_work --allow-exit 1-255 'sh ends.sh 145;' 'sh ends.sh 255;'
 expect_both_work --allow-exit 141 'yes | head -n 1' true
 
 # A later stage's listed code doesn't hide a crash. test/stages.sh has more.
-expect_failure 1-255 'sh crash.sh KILL | yes | head -n 1' 'exited with code 137'
-expect_failure 1 'sh crash.sh | sh ends.sh 4' 'exited with code 4'
+expect_failure A 'exited with code 137' --allow-exit 1-255 'sh crash.sh KILL | yes | head -n 1' true
+expect_failure A 'exited with code 4' --allow-exit 1 'sh crash.sh | sh ends.sh 4' true
 
 # Bash still replaces itself with a rival's lone program.
-expect_failure 1-255 'sh crash.sh' 'was killed by SIGSEGV' 'true | false'
+expect_failure A 'was killed by SIGSEGV' --allow-exit 1-255 'sh crash.sh' 'true | false'

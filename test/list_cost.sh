@@ -28,7 +28,7 @@ done
 echo 'cat /proc/$PPID/comm >> $1' > parent.sh
 for line in 'sh parent.sh seen' 'sh parent.sh seen "|"' 'cd .; sh parent.sh seen'; do
   for list in 0 1; do
-    race 0 -m 10000% --max-wait 100% -w 0 --allow-exit $list "$line" 'true | true'
+    expect_both_work --allow-exit $list "$line" 'true | true'
     sort -u seen > parents.$list
     rm seen
   done
@@ -36,5 +36,5 @@ for line in 'sh parent.sh seen' 'sh parent.sh seen "|"' 'cd .; sh parent.sh seen
 done
 
 # The rival of a line with a | really makes the check of stages, whose loop leaves this variable set.
-race 0 -m 10000% --max-wait 100% -w 0 --allow-exit 1 '/bin/true "|"' 'echo "$_race_code" >> checked'
+expect_both_work --allow-exit 1 '/bin/true "|"' 'echo "$_race_code" >> checked'
 [ "$(sort -u checked)" = 0 ] || stop "B didn't make the check in every run"

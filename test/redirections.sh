@@ -4,21 +4,15 @@ set -eu
 
 . "$(dirname "$0")/helpers.sh"
 
-echo 'exit $1' > ends.sh
-
 # The machine may be busy, so this keeps every pair.
 race 0 -m 5% --max-wait 100% 'sleep 0.1 &> /dev/null' 'sleep 0.01'
 expect_text 'B is faster'
 grep -q '^A  *[1-9][0-9][0-9]\.[0-9]* ms ' out || stop "expected A's median to be over 100 ms"
 
 # A command's &> gives both commands bash, and a step's gives it to that step alone.
-a='test -n "$BASH_VERSION"' b='sh ends.sh 3 &> /dev/null'
-race 2 -m 5% -w 0 "$a" "$b"
-expect_no_answer 'B failed every time' "$a" "$b" 5 "B $always exited with code 3."
-
-race 2 -m 5% -w 0 --check-b 'sh ends.sh 4 &>> log' 'test $0 = /bin/sh' true
-expect_no_answer 'B failed every time' 'test $0 = /bin/sh' true 5 \
-  "B $always didn't pass its check, which exited with code 4."
+expect_failure B 'exited with code 3' 'test -n "$BASH_VERSION"' 'sh ends.sh 3 &> /dev/null'
+expect_failure B "didn't pass its check, which exited with code 4" \
+  --check-b 'sh ends.sh 4 &>> log' 'test $0 = /bin/sh' true
 
 # Whichever of bash's redirections a line has, its program's failure is never taken for success, as a
 # command, a prepare step or a check.

@@ -1,30 +1,8 @@
 #!/bin/sh
-# Races real commands with the built program, $PROGRAM. It runs in an empty folder.
+# Races real commands.
 set -eu
 
-# Runs a race, saves what it prints in the file out, and checks its exit code.
-race() {
-  expected_code=$1
-  shift
-  code=0
-  "$PROGRAM" "$@" > out 2>&1 || code=$?
-  [ "$code" = "$expected_code" ] || stop "expected exit code $expected_code, but got $code"
-}
-
-expect_text() { grep -qF -- "$1" out || stop "expected '$1'"; }
-
-stop() {
-  echo "$1. The report was:"
-  cat out
-  exit 1
-}
-
-# Checks that the processes whose IDs are in the file pids are gone, and aren't even zombies.
-expect_all_gone() {
-  for pid in $(cat pids); do
-    [ ! -e "/proc/$pid" ] || stop "process $pid was left behind"
-  done
-}
+. "$(dirname "$0")/helpers.sh"
 
 # The machine may be busy, so races that aren't about discards keep every pair.
 race 0 --margin 10% --max-wait 100% 'sleep 0.06' 'sleep 0.01'
@@ -36,10 +14,10 @@ expect_text 'effectively equal'
 # A command can't read our input, or write in the report.
 echo input | race 0 --margin 1000% --max-wait 100% 'cat >> seen' 'echo noise; echo noise >&2'
 [ ! -s seen ] || stop "a command read our input"
-! grep -qx noise out || stop "a command's output was shown"
+! grep -qx noise out errors || stop "a command's output was shown"
 
 race 2 --margin 2% true ./missing
-expect_text "can't run ./missing"
+expect_error "can't run ./missing"
 
 race 2 --margin 2% true 'kill -SEGV $$'
 expect_text 'B failed in 5 of 5 runs'
@@ -90,8 +68,7 @@ grep -q '^State:.[^Z]' "/proc/$daemon/status"
 kill "$daemon"
 wait_until_gone "$daemon"
 END
-race 0 --margin 1000% --max-wait 100% --warm-ups 0 --timeout 3s 'sh daemon.sh' 'sh daemon.sh'
-expect_text '0 dropped'
+expect_both_work --timeout 3s 'sh daemon.sh' 'sh daemon.sh'
 
 # A shell that replaces itself with the program hands over its children, which aren't ours to kill.
 sh -c 'sleep 60 & echo $! > bystander; exec "$PROGRAM" -m 1000% --max-wait 100% true true' > out
@@ -104,9 +81,8 @@ cat > suspend.sh <<'END'
 kill -STOP "$PPID"
 (sleep 2; kill -CONT "$PPID") &
 END
-race 0 --margin 1000% --max-wait 100% --warm-ups 0 --timeout 1.5s 'sh suspend.sh' 'sh suspend.sh'
+expect_both_work --timeout 1.5s 'sh suspend.sh' 'sh suspend.sh'
 ! grep -q '[0-9] s ' out || stop "the pause was counted as a command's time"
-expect_text '0 dropped'
 
 # A signal stops the run in progress, and still gives the report so far. A shell has its background
 # jobs ignore SIGINT and SIGQUIT, which env undoes. The signals that are skipped are those that don't

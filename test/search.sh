@@ -5,7 +5,6 @@ set -eu
 . "$(dirname "$0")/helpers.sh"
 
 mkdir build
-printf 'b\na\n' > words
 sort=$(command -v sort)
 printf '#!/bin/sh\nsleep 0.05; exec %s "$@"\n' "$sort" > build/sort
 chmod +x build/sort
@@ -54,9 +53,9 @@ expect_as_in_shell() (
   if [ "$expected" -lt 126 ]; then
     expect_text "A $always exited with code $expected."
     expect_text "B $always exited with code $expected."
-    [ ! -s errors ] || stop 'expected no errors'
+    expect_no_errors
   else
-    grep -q "can't run tool: " errors || stop "expected that it can't be run"
+    expect_error "can't run tool: "
   fi
 )
 
@@ -78,7 +77,7 @@ expect_text "A $always exited with code 10."
 
 # The program is told its name as it was written.
 echo 'xargs -0 < /proc/$$/cmdline > name' > name.sh
-race 0 -m 10000% --max-wait 100% -w 0 'sh name.sh' true
+expect_both_work 'sh name.sh' true
 [ "$(cat name)" = 'sh name.sh' ] || stop "the program was called $(cat name)"
 
 # Bash is found in the same way, for a command and for a step.

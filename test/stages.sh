@@ -4,14 +4,10 @@ set -eu
 
 . "$(dirname "$0")/helpers.sh"
 
-printf 'ant\nbee\n' > words
-echo ant > fewer
-echo 'ulimit -c 0; kill -SEGV $$' > crash.sh
-echo 'exit $1' > ends.sh
-
 expect_refused() {
   race 2 -m 5% --allow-exit 1 --prepare 'touch prepared' "$@"
-  [ ! -s out ] && [ ! -e prepared ] && grep -q -- --allow-exit errors || stop 'expected a refusal'
+  [ ! -s out ] && [ ! -e prepared ] || stop 'expected a refusal'
+  expect_error --allow-exit
 }
 
 for line in \
@@ -27,20 +23,6 @@ do
   race 2 -m 5% -w 0 --allow-exit 0 "$line" true
   expect_text 'No answer: A failed every time.'
 done
-
-# The machine may be busy, so this keeps every pair that works.
-expect_both_work() {
-  race 0 -m 10000% --max-wait 100% -w 0 "$@"
-  expect_text ' 0 dropped for a failed run'
-}
-
-# The arguments are the list, the line, its code, and any further lines of the report.
-expect_failure() {
-  list=$1 failing=$2 ending="A $always exited with code $3."
-  shift 3
-  race 2 -m 5% -w 0 --allow-exit "$list" "$failing" true
-  expect_no_answer 'A failed every time' "$failing" true 5 "$ending" "$@"
-}
 
 # Every way that three stages can end. The line is timed just if each code is 0 or listed, and no
 # crash, and otherwise it has the last code that isn't.
@@ -59,7 +41,7 @@ for first in 0 1 3 139; do for second in 0 1 127 139; do for third in 0 1 11 139
   if [ -z "$last_failure" ]; then
     expect_both_work --allow-exit 1,139 "$line" "$line"
   else
-    expect_failure 1,139 "$line" $last_failure
+    expect_failure A "exited with code $last_failure" --allow-exit 1,139 "$line" true
   fi
 done; done; done
 
@@ -68,7 +50,8 @@ for shape in '! @' 'time @' 'exec @' 'N=1 @' '@ # comment' '@ <<END' '@ | true \
   '@ &> log' '@ &>> log' '@ >| log' '@ | exit 1' '@ | exec false' '@ | trap : EXIT' \
   '@ | [[ a == b ]]'
 do
-  expect_failure 1 "${shape%@*}sh crash.sh | grep -q zebra${shape#*@}" 139
+  line="${shape%@*}sh crash.sh | grep -q zebra${shape#*@}"
+  expect_failure A 'exited with code 139' --allow-exit 1 "$line" true
 done
 
 # Any other line with a | is refused.
@@ -79,14 +62,12 @@ do
   expect_refused "${shape%@*}sh crash.sh | grep -q zebra${shape#*@}" true
 done
 
-a='cat words 2>&1 | grep -E "zebra|yak" &> /dev/null' b='./missing | grep zebra'
-race 2 -m 5% -w 0 --allow-exit 1 "$a" "$b"
-expect_no_answer 'B failed every time' "$a" "$b" 5 "B $always exited with code 127."
+expect_failure B 'exited with code 127' \
+  --allow-exit 1 'cat words 2>&1 | grep -E "zebra|yak" &> /dev/null' './missing | grep zebra'
 
 # A step and a command with no | are left alone.
-a='true; exit 1' b='sh ends.sh 3 | sh ends.sh 101 | grep zebra'
-race 2 -m 5% -w 0 --allow-exit 1 --check 'true; echo x | cat' "$a" "$b"
-expect_no_answer 'B failed every time' "$a" "$b" 5 "B $always exited with code 101."
+expect_failure B 'exited with code 101' --allow-exit 1 --check 'true; echo x | cat' \
+  'true; exit 1' 'sh ends.sh 3 | sh ends.sh 101 | grep zebra'
 
 for line in '! false' 'sleep 9 & sleep 0.01; kill $!; wait $!; exit 7' '(exit 3); true' \
   'trap "exit 7" EXIT; false' '[ "$? $0 $# $(trap)" = "0 bash 0 " ]'
@@ -97,8 +78,7 @@ done
 # A broken pipe has to be listed too.
 a='yes | head -n 1 | grep zebra' b='sh ends.sh 1 | cat'
 race 2 -m 5% -w 0 --allow-exit 1 "$a" "$b"
-expect_no_answer 'A failed every time' "$a" "$b" 5 "A $always exited with code 141." \
-  'Code 141 usually means a broken pipe. To allow that, add 141 to --allow-exit.'
+expect_no_answer 'A failed every time' "$a" "$b" 5 "A $always exited with code 141." "$list_hint"
 expect_both_work --allow-exit 1,141 "$a" "$b"
 
 a='sh ends.sh 152 | grep zebra' b='sh ends.sh 153 | cat'
@@ -107,10 +87,11 @@ expect_no_answer 'A failed every time' "$a" "$b" 5 \
   "A $always exited with code 152." "B $always exited with code 153."
 
 # The line's own code has to be allowed, as well as its stages'. A quoted | makes just one stage.
-expect_failure 3 '! true | true' 1
-expect_failure 1 'sh ends.sh 3 "|"' 3
-expect_failure 1,139 'sh crash.sh "|" > log' 139
+expect_failure A 'exited with code 1' --allow-exit 3 '! true | true' true
+expect_failure A 'exited with code 3' --allow-exit 1 'sh ends.sh 3 "|"' true
+expect_failure A 'exited with code 139' --allow-exit 1,139 'sh crash.sh SEGV "|" > log' true
 
 # README.md's way to do without a list.
 expect_both_work 'cat words | { grep zebra || [ $? = 1 ]; }' true
-expect_failure 0 'sh crash.sh | { grep zebra || [ $? = 1 ]; }' 139
+expect_failure A 'exited with code 139' \
+  --allow-exit 0 'sh crash.sh | { grep zebra || [ $? = 1 ]; }' true

@@ -4,8 +4,6 @@ set -eu
 
 . "$(dirname "$0")/helpers.sh"
 
-hint='Code 141 usually means a broken pipe. To allow that, begin the line with "set +o pipefail;".'
-
 echo 42 > want
 race 2 -m 5% --check 'cmp got want' 'echo 42 > got' 'echo 41 > got'
 expect_no_answer 'B failed every time' 'echo 42 > got' 'echo 41 > got' 2 \
@@ -20,7 +18,7 @@ expect_no_answer 'A failed every time' 'exit 3' true 5 \
 # One step's | changes the shell of no other line.
 race 2 -m 5% -w 0 --check 'test $0 = /bin/sh' --check-b 'yes | head -n 1' 'test $0 = /bin/sh' true
 expect_no_answer 'B failed every time' 'test $0 = /bin/sh' true 5 \
-  "B $always didn't pass its check, which exited with code 141." "$hint"
+  "B $always didn't pass its check, which exited with code 141." "$pipefail_hint"
 
 race 1 -m 5% -w 0 -b 1s -t 20s --check 'sleep 15' true true
 expect_no_answer 'the time budget ran out' true true 0
@@ -47,7 +45,7 @@ expect_no_answer 'A could not be prepared' true true 0 \
 
 race 2 -m 5% --prepare-a 'yes | head -n 1' true true
 expect_no_answer 'A could not be prepared' true true 0 \
-  'The step to prepare A exited with code 141.' "$hint"
+  'The step to prepare A exited with code 141.' "$pipefail_hint"
 
 # A step can't leave a server running.
 cat > gone.sh <<'END'
@@ -55,8 +53,7 @@ read pid < pid || exit 7
 if kill -0 $pid; then exit 8; fi
 exit 6
 END
-race 2 -m 5% -w 0 --prepare-b 'setsid sleep 30 & echo $! > pid' true 'sh gone.sh'
-expect_no_answer 'B failed every time' true 'sh gone.sh' 5 "B $always exited with code 6."
+expect_failure B 'exited with code 6' --prepare-b 'setsid sleep 30 & echo $! > pid' true 'sh gone.sh'
 
 # A job that changes its own files. The machine may be busy, so these races keep every pair.
 seq 400000 > data
@@ -73,11 +70,10 @@ expect_text 'effectively equal'
 
 # A step's brief programs bring no warning, and its crowded processor brings no discards. A busy
 # machine may set a few pairs aside, but the crowd's wait would set aside every one.
-cpu=$(sed -n 's/^Cpus_allowed_list:[^0-9]*\([0-9]*\).*/\1/p' /proc/self/status)
 echo 'left=6000; while [ $left -gt 0 ]; do left=$((left - 1)); done' > work.sh
 for step in \
   'for _ in $(seq 100); do /bin/true; done' \
-  "for _ in 1 2 3 4 5 6 7 8; do taskset -c $cpu sh -c 'while :; do :; done' & done; sleep 0.05"
+  "for _ in 1 2 3 4 5 6 7 8; do taskset -c $first_cpu sh -c 'while :; do :; done' & done; sleep 0.05"
 do
   race 0 -m 1000% --max-wait 40% -w 0 --prepare "$step" --check "$step" 'sh work.sh' 'sh work.sh'
   ! grep -q '^Most of' out || stop 'expected no warning'
@@ -89,9 +85,6 @@ for pid in $(cat pids); do [ ! -e "/proc/$pid" ] || exit 9; done
 sleep 60 & echo $! >> pids
 setsid sleep 60 & echo $! >> pids
 END
-expect_all_gone() {
-  for pid in $(cat pids); do [ ! -e "/proc/$pid" ] || stop "process $pid was left behind"; done
-}
 
 : > pids
 race 0 -m 1000% --max-wait 100% --prepare '. ./messy.sh' --check '. ./messy.sh' \
@@ -113,5 +106,4 @@ rm ready || exit 1
 : > suspended
 kill -STOP "$PPID"; sleep 0.2; kill -CONT "$PPID"
 END
-race 0 -m 1000% --max-wait 100% -w 0 --prepare 'touch ready' 'sh suspend.sh' 'sh suspend.sh'
-expect_text ' 0 dropped'
+expect_both_work --prepare 'touch ready' 'sh suspend.sh' 'sh suspend.sh'

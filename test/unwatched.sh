@@ -2,6 +2,8 @@
 # Races real work that's too brief to be sampled, and checks who the report warns of.
 set -eu
 
+. "$(dirname "$0")/helpers.sh"
+
 # Computes for about as many milliseconds as its argument says, and starts no other process.
 cat > work <<'END'
 #!/bin/sh
@@ -21,9 +23,8 @@ warnings() {
 # sides in the first. The machine may be busy, so every pair is kept, unless a fourth argument limits
 # the wait. Brief work needs that, since a long wait would make it last until a sample.
 expect_warnings() {
-  "$PROGRAM" --margin 100000% --max-wait "${4:-100%}" --warm-ups 0 "$2" "$3" > report
-  [ "$(sed -n '/^Most of/,$p' report)" = "$(warnings $1)" ] ||
-    { echo "expected warnings for '$1' in:"; cat report; exit 1; }
+  race 0 --margin 100000% --max-wait "${4:-100%}" --warm-ups 0 "$2" "$3"
+  [ "$(sed -n '/^Most of/,$p' out)" = "$(warnings $1)" ] || stop "expected warnings for '$1'"
 }
 
 expect_warnings A './work 3 > out' 'exec ./work 3 > out' 40%
