@@ -1,5 +1,5 @@
 #!/bin/sh
-# Races real commands that end with codes other than 0.
+# Races real commands that end with codes other than 0. Those with a | are in pipelines.sh.
 set -eu
 
 . "$(dirname "$0")/helpers.sh"
@@ -39,9 +39,8 @@ expect_no_answer 'A could not be prepared' true true 0 'The step to prepare A ex
 expect_failure A 'was killed by SIGSEGV' --allow-exit 1-255 'sh crash.sh' true
 expect_failure A 'was killed by SIGSEGV' --allow-exit 1-255 'exec sh crash.sh' true
 for signal in 6 9 11 15 64; do
-  how="exited with code $((128 + signal))"
-  expect_failure A "$how" --allow-exit 1-255 "sh crash.sh $signal && true" true
-  expect_failure A "$how" --allow-exit 1-255 "sh crash.sh $signal | cat" true
+  expect_failure A "exited with code $((128 + signal))" \
+    --allow-exit 1-255 "sh crash.sh $signal && true" true
 done
 
 # These high codes aren't crashes.
@@ -49,11 +48,3 @@ expect_both_work --allow-exit 1-255 'sh ends.sh 139' 'sh ends.sh 130'
 expect_both_work --allow-exit 1-255 'exec sh ends.sh 139' 'exit 139'
 expect_both_work --allow-exit 1-255 'sh ends.sh 128;' 'sh ends.sh 193;'
 expect_both_work --allow-exit 1-255 'sh ends.sh 145;' 'sh ends.sh 255;'
-expect_both_work --allow-exit 141 'yes | head -n 1' true
-
-# A later stage's listed code doesn't hide a crash. test/stages.sh has more.
-expect_failure A 'exited with code 137' --allow-exit 1-255 'sh crash.sh KILL | yes | head -n 1' true
-expect_failure A 'exited with code 4' --allow-exit 1 'sh crash.sh | sh ends.sh 4' true
-
-# Bash still replaces itself with a rival's lone program.
-expect_failure A 'was killed by SIGSEGV' --allow-exit 1-255 'sh crash.sh' 'true | false'
