@@ -221,6 +221,30 @@ test "without bash, a command or a step with a &> says that it needs it" {
   })
 }
 
+test "without bash, the reason is the whole race's, whichever line finds that it's missing" {
+  pipe = "a race with a | needs bash, for its pipefail: "
+  (lines, reason) = each(
+    ("--check 'a | b' 'quick &> out' quick", pipe),
+    ("--prepare 'x &> out' --check-b 'a | b' slow quick", pipe),
+    ("--check 'a | b' 'bash x' quick", pipe),
+    ("'bash x' quick", ""),
+    ("--check 'a | b' --check-a x --check-b y 'bash x' quick", ""),
+  )
+  with_tool(() => {
+    expect run_command("-m 2% {lines}") == CommandResult {
+      exit_code: 2,
+      stderr: "fair-race: {reason}can't run bash: no such file or folder\n",
+    }
+  })
+}
+
+test "without bash, a race goes on until it reaches a step that needs it" {
+  with_tool(() => {
+    result = run_command("-m 2% --check-a 'a | b' fails quick")
+    expect result.stdout.starts_with("No answer: A failed every time.") and result.stderr == ""
+  })
+}
+
 test "a signal kills the run in progress, gives the report so far, and then ends the program" {
   (signal, code): (unix.SignalKind, Int) =
     each((:hup, 129), (:int, 130), (:quit, 131), (:term, 143), (:xcpu, 152))

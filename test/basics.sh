@@ -1,5 +1,5 @@
 #!/bin/sh
-# Races real commands that win, tie, crash or are missing.
+# Races real commands that win, tie, crash, hang or are missing.
 set -eu
 
 . "$(dirname "$0")/helpers.sh"
@@ -22,3 +22,5 @@ expect_error "can't run ./missing"
 race 2 --margin 2% true 'kill -SEGV $$'
 expect_text 'B failed in 5 of 5 runs'
 expect_text SIGSEGV
+
+expect_failure B 'was still running at the timeout' -t 700ms true 'sleep 30'

@@ -48,3 +48,6 @@ expect_both_work --allow-exit 1-255 'sh ends.sh 139' 'sh ends.sh 130'
 expect_both_work --allow-exit 1-255 'exec sh ends.sh 139' 'exit 139'
 expect_both_work --allow-exit 1-255 'sh ends.sh 128;' 'sh ends.sh 193;'
 expect_both_work --allow-exit 1-255 'sh ends.sh 145;' 'sh ends.sh 255;'
+
+# A lone exec keeps such a code, though it gives its rival a shell, which doesn't.
+expect_failure B 'exited with code 130' --allow-exit 130 'exec sh ends.sh 130' 'sh ends.sh 130'

@@ -124,6 +124,9 @@ do
   expect_refused "${shape%@*}sh crash.sh | grep -q zebra${shape#*@}" true
 done
 
+expect_refused true 'true | cat \>& true'
+expect_error 'B has an &'
+
 # In each of these, a listed code could hide the crash. With no list, they're raced, and fail.
 for line in \
   'diff <(sh crash.sh | sort) fewer' \
@@ -156,3 +159,8 @@ race 2 -m 5% -w 0 --allow-exit 1 "$a" "$b"
 expect_no_answer 'A failed every time' "$a" "$b" 5 "A $always exited with code 141." "$list_hint"
 expect_both_work --allow-exit 1,141 "$a" "$b"
 expect_both_work --allow-exit 141 'yes | head -n 1' true
+
+# The list doesn't serve a step, so a step's hint is never to add to it.
+race 2 -m 5% --allow-exit 1,141 --prepare-a 'yes | head -n 1' 'true | cat' true
+expect_no_answer 'A could not be prepared' 'true | cat' true 0 \
+  'The step to prepare A exited with code 141.' "$pipefail_hint"

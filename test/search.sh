@@ -71,9 +71,15 @@ done
 PATH=late:relative:$PATH race 2 -m 5% -w 0 --prepare 'mkdir -p late; cp tool late' tool tool
 expect_text "A $always exited with code 12."
 
+race 2 -m 5% --prepare 'exit 3' true no-such-program
+expect_error "can't run no-such-program"
+[ ! -s out ] || stop 'expected no report'
+
 # A path needs no search, so a step can make its program.
 race 2 -m 5% -w 0 --prepare 'cp tool made' ./made ./made
 expect_text "A $always exited with code 10."
+rm made
+expect_failure A 'exited with code 10' --prepare-a 'cp tool made && chmod +x made' ./made true
 
 # The program is told its name as it was written.
 echo 'xargs -0 < /proc/$$/cmdline > name' > name.sh

@@ -15,6 +15,10 @@ expect_no_answer 'A failed every time' 'exit 3' true 5 \
   "A $always exited with code 3." \
   "B $always didn't pass its check, which was killed by SIGKILL."
 
+# An option that's given twice keeps its last value.
+expect_failure B "didn't pass its check, which exited with code 4" \
+  --check-b 'exit 3' --check-b 'exit 4' true true
+
 # One step's | changes the shell of no other line.
 race 2 -m 5% -w 0 --check 'test $0 = /bin/sh' --check-b 'yes | head -n 1' 'test $0 = /bin/sh' true
 expect_no_answer 'B failed every time' 'test $0 = /bin/sh' true 5 \
