@@ -60,9 +60,9 @@ fn parse_one(line: Str, rival: Str, codes: ExitCodes) -> Command {
 
   allowed = if is_lone_exit_or_exec(line) { codes } else { codes.without_crashes() }
   words = if has_checked_stages(line, codes) {
-    in_bash(stages.checked(line, allowed))
+    in_bash(stages.with_check_at_exit(line, allowed))
   } else if has_checked_stages(rival, codes) {
-    in_bash(stages.unchecked(line, allowed))
+    in_bash(stages.with_check_at_start(line, allowed))
   } else if needs_bash(line) or needs_bash(rival) {
     in_bash(line)
   } else {
@@ -74,15 +74,16 @@ fn parse_one(line: Str, rival: Str, codes: ExitCodes) -> Command {
 
 // The shell of such a line passes on no program's ending, so it can't turn a crash into a code.
 fn is_lone_exit_or_exec(line: Str) -> Bool {
-  is_exit_or_exec(line) and without_redirections(line).find_in(separators) is none
+  is_exit_or_exec(line) and line.find_in(separators) is none and not has_control_ampersand(line)
 }
 
-// Leaves out each & that's part of >& or &>, since those don't end a command. The one in \>& does.
-fn without_redirections(line: Str) -> Text {
-  line.replace(`\>`, "_").replace(">&", ">").replace("&>", ">")
-}
+const separators = ascii_set(";|\n")
 
-const separators = ascii_set(";&|\n")
+// Whether the line has an & that could end a command. One that's part of >& or &> doesn't, but the
+// one in \>& does.
+fn has_control_ampersand(line: Str) -> Bool {
+  line.replace(`\>`, "_").replace(">&", ">").replace("&>", ">").has('&')
+}
 
 // Only the stages of a line's last pipeline can be checked. So this names whatever could give such
 // a command another pipeline, even if it's quoted.
@@ -93,7 +94,7 @@ pub fn why_refused(line: Str, codes: ExitCodes) -> Str? {
   if line.has('`') { return "a backquote" }
   if line.has('\n') { return "a newline" }
   if line.contains("||") { return "a ||" }
-  if without_redirections(line).has('&') { return "an &, other than as >& or &>," }
+  if has_control_ampersand(line) { return "an &, other than as >& or &>," }
   none
 }
 

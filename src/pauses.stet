@@ -9,12 +9,12 @@ import ./runs { Outcome }
 pub fn run_unpaused<E>(resumes: SignalQueue, run_once: fn() -> Outcome? fails E) -> Outcome? {
   loop {
     outcome = try run_once()
-    if not was_resumed(resumes) or is_crash(outcome) { return outcome }
+    if not was_resumed(resumes) or failed_by_itself(outcome) { return outcome }
   }
 }
 
-// A crash owes nothing to the clock, so it always stands.
-fn is_crash(outcome: Outcome) -> Bool {
+// A kill or a bad exit code owes nothing to the clock, as a hang may, so it always stands.
+fn failed_by_itself(outcome: Outcome) -> Bool {
   match outcome {
     :timed(_) => false
     :failed(failure) | :failed_check(failure) | :unprepared(failure) => failure is not :hung

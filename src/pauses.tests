@@ -26,10 +26,10 @@ test "a paused run is repeated if it was timed or called hung" {
     == repeated
 }
 
-test "a pause doesn't hide a crash" {
+test "a pause doesn't hide a kill or a bad exit code" {
   failure: Failure = each(:exited(3), :killed(11))
-  crash: Outcome = each(:failed(failure), :failed_check(failure), :unprepared(failure))
-  expect run_with_pause(crash) == crash
+  outcome: Outcome = each(:failed(failure), :failed_check(failure), :unprepared(failure))
+  expect run_with_pause(outcome) == outcome
 }
 
 test "a paused run doesn't count just because there's no time to repeat it" {

@@ -5,13 +5,13 @@ import ./exit_codes { ExitCodes }
 
 // Returns a script for bash that runs `line`, which is one plain pipeline. If a stage's code isn't
 // allowed, it exits with the last such code.
-pub fn checked(line: Str, allowed: ExitCodes) -> Text {
+pub fn with_check_at_exit(line: Str, allowed: ExitCodes) -> Text {
   script(line, allowed, `trap "$_race_check" EXIT`)
 }
 
 // The same for the rival of such a line, if it has no |. It makes the check at the start, when
 // there's nothing to find, so that both commands pay for one.
-pub fn unchecked(line: Str, allowed: ExitCodes) -> Text {
+pub fn with_check_at_start(line: Str, allowed: ExitCodes) -> Text {
   script(line, allowed, `eval "$_race_check"`)
 }
 
