@@ -1,3 +1,6 @@
+import ./exit_codes { only_zero }
+import ./syntax { Piece, spell }
+
 fn words(a: Str, b: Str) -> [Words; 2] {
   [first, second] = parse(a, b, only_zero)
   [first.words, second.words]
@@ -44,12 +47,6 @@ test "a step always gets a shell, which is bash if its line calls for it" {
   expect parse_step("a || b") == ["bash", "--norc", "-o", "pipefail", "-c", "--", "a || b"]
 }
 
-type Piece = word | space | quote | and_sign | arrow | bar
-
-fn spell(pieces: [Piece]) -> Text {
-  "a" + pieces.map(piece => ["a", " ", "'", "&", ">", "|"][Int(piece)]).join("")
-}
-
 test "bash runs just the lines that have a | or a &> anywhere, and their rivals" (
   pieces: List<Piece>,
 ) {
@@ -83,35 +80,6 @@ test "a crash's code is only allowed where no shell could have made it of a cras
   for command in [parse(line, rival, listed)[0], parse(rival, line, listed)[1]] {
     expect command.allowed.allows(1) and command.allowed.allows(139) == is_allowed
   }
-}
-
-test "a line with a | is refused for any of these, even quoted, but only if there's a list" {
-  (mark, reason) = each(
-    (";", "a ;"),
-    ("(", "a ("),
-    ("`", "a backquote"),
-    ("\n", "a newline"),
-    ("||", "a ||"),
-    (each("&", "&&", "|&", "<&", "&&>", ">&&", `\>&`), "an &, other than as >& or &>,"),
-  )
-  line = each("a {mark} b | c", "a | b '{mark}'")
-  expect why_refused(line, ExitCodes { listed: [each(1, 139)] }) == reason
-  expect why_refused(line, only_zero) is none
-}
-
-expect why_refused("a; b && (c) `d` &\ne", ExitCodes { listed: [1] }) is none
-
-test "a pipeline is accepted just if each | stands alone, and each & is beside a >" (
-  pieces: List<Piece>,
-) {
-  var is_plain = true
-  for at, piece in pieces {
-    beside = [pieces.get(at - 1), pieces.get(at + 1)]
-    if piece is :bar and beside.any(other => other == :bar) { is_plain = false }
-    if piece is :and_sign and not beside.any(other => other == :arrow) { is_plain = false }
-  }
-
-  expect (why_refused("{spell(pieces)} | b", ExitCodes { listed: [1] }) is none) == is_plain
 }
 
 test "a list changes how the commands are run only if one of them has a |" {

@@ -7,7 +7,6 @@ import system
 import tasks
 import ./child
 import ./commands
-import ./evidence { Side }
 import ./exit_codes { ExitCodes, only_zero }
 import ./interrupts
 import ./pauses
@@ -16,6 +15,7 @@ import ./race { Ending, Race, Rules }
 import ./reaper { Reaper }
 import ./report
 import ./steps { Steps }
+import ./syntax
 import ./waits
 
 // No process is started without the cleanup that `child.run` promises.
@@ -90,8 +90,8 @@ fn Options.steps(self) -> [Steps; 2] {
 // Begins the error for a bash that can't be run. It's empty if no line calls for bash.
 fn Options.why_bash(self) -> Str {
   lines = @steps().flat_map(own => own.lines()) + [@a, @b]
-  if lines.any(commands.has_pipe) { return "a race with a | needs bash, for its pipefail: " }
-  if lines.any(commands.needs_bash) { "a race with a &> needs bash: " } else { "" }
+  if lines.any(syntax.has_pipe) { return "a race with a | needs bash, for its pipefail: " }
+  if lines.any(syntax.needs_bash) { "a race with a &> needs bash: " } else { "" }
 }
 
 fn exit_code(ending: Ending) -> u8 {
@@ -102,25 +102,7 @@ fn exit_code(ending: Ending) -> u8 {
   }
 }
 
-data NotPlain { side: Side, line: Text, reason: Text }
-
-NotPlain is Shown {
-  fn text(self) -> Text {
-    "with --allow-exit, a command with a | has to be one plain pipeline, "
-      + "but {@side.label} has {@reason} in it: {@line}"
-  }
-}
-
-fn Options.check_pipelines(self) {
-  for (side, line) in [(Side.a, @a), (Side.b, @b)] {
-    if commands.why_refused(line, @allow_exit) is some(reason) {
-      fail NotPlain { side, line, reason }
-    }
-  }
-}
-
 fn run(options: Options) -> u8 {
-  options.check_pipelines()
   programs = commands.parse(options.a, options.b, options.allow_exit)
   steps_by_side = options.steps()
   timeout = options.timeout else (options.budget / 4)

@@ -1,13 +1,14 @@
 // Puts the result of a race into words.
 import printf
 import unicode
-import ./commands { has_checked_stages, has_pipe }
 import ./evidence { Elapsed, Estimate, Side, Verdict, gap, median }
 import ./exit_codes { ExitCodes }
 import ./percent { Percent, million }
 import ./race { Ending, Health, Race }
 import ./runs { Failure }
+import ./stages
 import ./steps { Steps }
+import ./syntax
 import ./tally { Tally }
 
 // `commands` and `steps` are A's and B's, as the user wrote them, and `codes` is --allow-exit's
@@ -34,7 +35,7 @@ pub fn write(
     lines.push(failure_line(side, health, failure))
     failed_line: Text? = if health.was_check { steps[Int(side)].check } else { commands[Int(side)] }
     if is_broken_pipe(failed_line, failure) {
-      needs_listing = not health.was_check and has_checked_stages(commands[Int(side)], codes)
+      needs_listing = not health.was_check and stages.are_checked(commands[Int(side)], codes)
       lines.push(if needs_listing { unlisted_broken_pipe_line } else { broken_pipe_line })
     }
   }
@@ -208,7 +209,7 @@ fn failure_line(side: Side, health: Health, failure: Failure) -> Text {
 
 // `line` is the command or the step that ended with `failure`.
 fn is_broken_pipe(line: Text?, failure: Failure) -> Bool {
-  failure == :exited(141) and line is some(text) and has_pipe(text)
+  failure == :exited(141) and line is some(text) and syntax.has_pipe(text)
 }
 
 const broken_pipe_line =
