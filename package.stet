@@ -4,4 +4,4 @@ stet 55 sha384:26ddffcae810c9e652173bd82c143449b901fbec22662ef3d37be99e9c436ea6b
 limits src/main.stet
   may read /proc/*/schedstat, /proc/thread-self/schedstat, /proc/*/task, /proc/*/task/*/children, /proc/*/task/*/schedstat, /proc/self/status
   may run anything
-  only src/child, src/reaper may use programs
+  only src/child, src/reaper, src/search may use programs

@@ -14,12 +14,13 @@ import ./percent { Percent, million }
 import ./race { Ending, Race, Rules }
 import ./reaper { Reaper }
 import ./report
+import ./search
 import ./steps { Steps }
 import ./syntax
 import ./waits
 
 // No process is started without the cleanup that `child.run` promises.
-claim never uses programs except [child.run, child.find, Reaper.new]
+claim never uses programs except [child.run, search.find, Reaper.new]
 claim never uses exec.start except [child.run]
 
 // Nor is a command run without going through its steps.
@@ -107,7 +108,7 @@ fn run(options: Options) -> u8 {
   steps_by_side = options.steps()
   timeout = options.timeout else (options.budget / 4)
   waits.check_available()
-  files = programs.map(command => child.find(command.words[0]))
+  files = programs.map(command => search.find(command.words[0]))
   cleaner = Reaper.new()
 
   var result = Race.new(options.rules())
@@ -138,7 +139,7 @@ fn print(text: Str) {
 fn main() -> u8 {
   options = cli.read<Options>("fair-race") catch e { return cli.report(e) }
   run(options) catch e {
-    is_bash_missing = e is child.CannotStart { program: "bash", .. }
+    is_bash_missing = e is search.CannotStart { program: "bash", .. }
     context = if is_bash_missing { options.why_bash() } else { "" }
     io.report(2, "fair-race: {system.unquoted_line("{context}{e}")}")
   }
