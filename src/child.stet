@@ -8,31 +8,27 @@ import ./evidence { Elapsed }
 import ./exit_codes { ExitCodes, only_zero }
 import ./reaper { Reaper, ends_within, processor_time }
 import ./runs { Failure, Timing, Work }
-import ./search { CannotStart }
+import ./search { CannotStart, Program }
 import ./waits
 
-// A program and its arguments.
-pub type Words = List<Text> where it.size > 0
+// What to start for a command or a step.
+pub data Job {
+  program: Program,
+  arguments: List<Text> = [],
+  allowed: ExitCodes = only_zero,  // the codes with which it has worked
+  shows_errors: Bool = false,      // whether its error output is ours, or is discarded
+}
 
 pub type ProcessOutcome = timed(Timing) | failed(Failure)
 
-// Returns none if the task was canceled, or ran out of time, before the command ended. `error` is
-// where its error output goes, and `allowed` has the codes with which it has worked. `file` is its
-// program, if that has been found already. Otherwise the time includes the search.
-pub fn run(
-  words: Words,
-  timeout: Duration,
-  cleaner: Reaper,
-  error: exec.Stdio = :discard,
-  allowed: ExitCodes = only_zero,
-  file: Text? = none,
-) -> ProcessOutcome? {
+// Returns none if the task was canceled, or ran out of time, before the job ended.
+pub fn run(job: Job, timeout: Duration, cleaner: Reaper) -> ProcessOutcome? {
   // Every way out of here, once the command has started, goes through the cleanup.
   claim after exec.start(_, _) returned :started(_) { Reaper.clean_up called }
   claim if succeeds and result is some(:timed(_)) {
     last Reaper.clean_up returned cleanup
       and cleanup.end is :exited(code)
-      and (code == 0 or allowed.listed.has(code))
+      and (code == 0 or job.allowed.listed.has(code))
   }
 
   // A time is the stopwatch's own.
@@ -46,17 +42,23 @@ pub fn run(
   claim before exec.start(_, start) { start.group is :new_group }
   claim if succeeds { Reaper.clean_up never failed }
 
-  command = exec.any_program(file else words[0], words[1..])
-  options = exec.Start { group: :new_group, error, argv0: system.any_setting(words[0]) }
+  program = job.program
+  command = exec.any_program(program.file, job.arguments)
+  options = exec.Start {
+    group: :new_group,
+    error: if job.shows_errors { :inherit } else { :discard },
+    argv0: system.any_setting(program.name),
+  }
+
   wait_before_start = waits.own_wait() catch io.Error { reason: :canceled, .. } { return none }
   started_at = Clock.monotonic_micros()
 
   // A `:tree` would clean up by itself, but its helper reaps the child before /proc can be read.
   process = match exec.start(command, options) {
     :started(started) => started
-    :not_runnable => fail CannotStart { program: words[0], cause: none }
+    :not_runnable => fail CannotStart { program, cause: none }
     :failed(_) if tasks.is_canceled() => return none
-    :failed(cause) => fail CannotStart { program: words[0], cause }
+    :failed(cause) => fail CannotStart { program, cause }
   }
 
   reading = time(process, started_at, wait_before_start, timeout, cleaner) catch e {
@@ -68,7 +70,7 @@ pub fn run(
   is_cut_short = tasks.is_canceled()
   cleanup = cleaner.clean_up(process)
   if is_cut_short { return none }
-  outcome(reading?.timing(cleanup.used_by_leftovers), cleanup.end, allowed)
+  outcome(reading?.timing(cleanup.used_by_leftovers), cleanup.end, job.allowed)
 }
 
 // What's known of a run when its leader ends, in microseconds. `used` is the processor time of the

@@ -17,9 +17,11 @@ fn proc_files() -> FakeDisk {
 with Exec, Scripts = FakeExec.new(), Net = FakeStreams.new(), Process = FakeProcess.new()
 with Fs, Disk, FileInfo, FileControl = proc_files()
 
+const job = Job { program: Program.new("job") }
+
 fn run_script(script: Script) -> ProcessOutcome? {
   Exec.register("job", script)
-  run(["job"], 1s, Reaper.new())
+  run(job, 1s, Reaper.new())
 }
 
 test "a run has its time, and its wait from /proc" {
@@ -212,7 +214,7 @@ test "the wait of any process that a run started counts, and no other's does" (
   }
 
   Fs.write_file("/proc/{pid}/task/{pid}/schedstat", "1 {Int(waited) * 1000} 1\n")
-  expect run(["job"], 1s, cleaner)
+  expect run(job, 1s, cleaner)
     == :timed(Timing { elapsed: 15_000, waited: if ancestor is :bystander { 0 } else { waited } })
 }
 
@@ -238,7 +240,7 @@ test "a run whose wait can't be read is an error, and is still cleaned up" {
   cleaner = Reaper.new()
   Exec.orphans.push(Orphan { pid: 77, is_running: true })
   Fs.write_file(child_file, "nonsense")
-  expect run(["job"], 1s, cleaner) fails waits.BadStatistics {}
+  expect run(job, 1s, cleaner) fails waits.BadStatistics {}
   expect Exec.orphans.is_empty()
 }
 
@@ -274,12 +276,12 @@ test "a run that's cut short is killed, and isn't called hung" {
 test "a run that's only just too long is hung, even between two looks" {
   sim.set_max_delay(0ms)  // The times below are exact.
   Exec.register("job", Script { steps: [:sleep(27ms)] })
-  expect run(["job"], 25ms, Reaper.new()) == :failed(:hung)
+  expect run(job, 25ms, Reaper.new()) == :failed(:hung)
 }
 
 test "a run that has ended isn't called hung because we were late to look" {
   Exec.register("job", Script {})
-  expect run(["job"], 0s, Reaper.new()) is some(:timed(_))
+  expect run(job, 0s, Reaper.new()) is some(:timed(_))
 }
 
 test "a run that ends just as it's cut short is neither a time, a failure nor an error" {
@@ -290,7 +292,7 @@ test "a run that ends just as it's cut short is neither a time, a failure nor an
 
 test "time that runs out just before the start isn't an error" {
   cleaner = Reaper.new()
-  expect tasks.limit_waits(0s, () => run(["job"], 1s, cleaner)) is none
+  expect tasks.limit_waits(0s, () => run(job, 1s, cleaner)) is none
   expect Exec.calls.is_empty()
 }
 
@@ -298,7 +300,7 @@ test "time that runs out during the start isn't an error" {
   Exec.register("job", Script {})
   cleaner = Reaper.new()
   Fs.read.answer_next(:ok(copy "1 7000 3\n".bytes))  // The read before the start is still in time.
-  expect tasks.limit_waits(0s, () => run(["job"], 1s, cleaner)) is none
+  expect tasks.limit_waits(0s, () => run(job, 1s, cleaner)) is none
   expect Exec.spawn.calls.size == 1
 }
 
@@ -309,7 +311,7 @@ test "what a run leaves behind is killed and reaped, but an earlier child isn't"
   Exec.orphans.push(Orphan { pid: 77, is_running: true, ignores_signals: true })
   Exec.orphans.push(Orphan { pid: 88 })
 
-  _ = run(["job"], 1s, cleaner)
+  _ = run(job, 1s, cleaner)
   expect Exec.orphans == [Orphan { pid: 66, is_running: true }]
 }
 
@@ -326,7 +328,7 @@ test "during a run, its orphans are reaped once they exit, and no other process 
   expected = Exec.orphans.filter(it => it.pid % 2 == 0 or it.is_running)
 
   _ = tasks.all(
-    () => run(["job"], 1s, cleaner) catch _ { none },
+    () => run(job, 1s, cleaner) catch _ { none },
     () => {
       _ = tasks.sleep(15ms)
       expect Exec.orphans == expected and Exec.signals.is_empty()
@@ -348,11 +350,14 @@ test "a run's work includes its orphans', whether they're reaped during it or af
   for used in [310, 5000, 302] { Exec.resource_usage.answer_next(:ok(used - 1, 1, none)) }
 
   work = Work { used: 5612, unwatched: 10 + 1000 + 2 }
-  expect run(["job"], 1s, cleaner) == :timed(Timing { elapsed: 15_000, waited: 300, work })
+  expect run(job, 1s, cleaner) == :timed(Timing { elapsed: 15_000, waited: 300, work })
 }
 
 test "a file that isn't a program is an error, and not a crash" {
-  expect run_script(Script { runnable: false }) fails CannotStart { program: "job", cause: none }
+  expect run_script(Script { runnable: false }) fails CannotStart {
+    program: job.program,
+    cause: none,
+  }
 }
 
 test "a kernel without scheduler statistics is refused" {

@@ -1,14 +1,15 @@
 // Turns the lines of the commands and their steps into programs and arguments.
-import ./child { Words }
+import ./child { Job }
 import ./exit_codes { ExitCodes }
+import ./search { Program }
 import ./stages
 import ./syntax { is_lone_exit_or_exec, needs_bash, needs_shell }
 
-// What to start for a command, and the codes with which it has worked.
-pub data Command { words: Words, allowed: ExitCodes }
+// A program and its arguments.
+type Words = List<Text> where it.size > 0
 
 // A shell takes time to start, so it's avoided if possible, and otherwise both commands pay for it.
-pub fn parse(a: Str, b: Str, codes: ExitCodes) -> [Command; 2] {
+pub fn parse(a: Str, b: Str, codes: ExitCodes) -> [Job; 2] {
   require not a.is_blank() and not b.is_blank()
 
   // Neither command is allowed a code that wasn't listed.
@@ -23,7 +24,7 @@ pub fn parse(a: Str, b: Str, codes: ExitCodes) -> [Command; 2] {
   [parse_one(a, b, codes), parse_one(b, a, codes)]
 }
 
-fn parse_one(line: Str, rival: Str, codes: ExitCodes) -> Command {
+fn parse_one(line: Str, rival: Str, codes: ExitCodes) -> Job {
   claim every code in result.allowed.listed { codes.listed.has(code) }
 
   // A listed code is only withheld if it could stand for a signal.
@@ -35,7 +36,7 @@ fn parse_one(line: Str, rival: Str, codes: ExitCodes) -> Command {
   }
 
   if not needs_shell(line) and not needs_shell(rival) {
-    return Command { words: split(line), allowed: codes }
+    return Job { ..job_for(split(line)), allowed: codes }
   }
 
   allowed = if is_lone_exit_or_exec(line) { codes } else { codes.without_crashes() }
@@ -49,12 +50,19 @@ fn parse_one(line: Str, rival: Str, codes: ExitCodes) -> Command {
     in_shell(line)
   }
 
-  Command { words, allowed }
+  Job { ..job_for(words), allowed }
 }
 
 // A step isn't timed, so its shell needn't match any other line's.
-pub fn parse_step(line: Str) -> Words {
-  if needs_bash(line) { in_bash(line) } else { in_shell(line) }
+pub fn parse_step(line: Str) -> Job {
+  Job {
+    ..job_for(if needs_bash(line) { in_bash(line) } else { in_shell(line) }),
+    shows_errors: true,
+  }
+}
+
+fn job_for(words: Words) -> Job {
+  Job { program: Program.new(words[0]), arguments: words[1..] }
 }
 
 fn in_shell(line: Str) -> Words { ["/bin/sh", "-c", "--", copy line] }

@@ -1,9 +1,12 @@
+import ./child { Job }
 import ./exit_codes { only_zero }
 import ./syntax { Piece, spell }
 
+fn Job.words(self) -> Words { [copy @program.name] + @arguments }
+
 fn words(a: Str, b: Str) -> [Words; 2] {
   [first, second] = parse(a, b, only_zero)
-  [first.words, second.words]
+  [first.words(), second.words()]
 }
 
 test "plain commands are run directly" {
@@ -43,8 +46,8 @@ test "if either command has a |, both get bash with pipefail" {
 }
 
 test "a step always gets a shell, which is bash if its line calls for it" {
-  expect parse_step("make clean") == ["/bin/sh", "-c", "--", "make clean"]
-  expect parse_step("a || b") == ["bash", "--norc", "-o", "pipefail", "-c", "--", "a || b"]
+  expect parse_step("make clean").words() == ["/bin/sh", "-c", "--", "make clean"]
+  expect parse_step("a || b").words() == ["bash", "--norc", "-o", "pipefail", "-c", "--", "a || b"]
 }
 
 test "bash runs just the lines that have a | or a &> anywhere, and their rivals" (
@@ -55,7 +58,7 @@ test "bash runs just the lines that have a | or a &> anywhere, and their rivals"
       .filled_by(pieces.size, at => at)
       .any(at => pieces[at] is :and_sign and pieces.get(at + 1) == :arrow)
   line = spell(pieces)
-  for started in words(line, "new")[..] + words("old", line) + [parse_step(line)] {
+  for started in words(line, "new")[..] + words("old", line) + [parse_step(line).words()] {
     expect (started[0] == "bash") == calls_for_bash
   }
 }
@@ -84,7 +87,7 @@ test "a crash's code is only allowed where no shell could have made it of a cras
 
 test "a list changes how the commands are run only if one of them has a |" {
   (a, b) = (each("old", "old > out", "old &> out"), each("new", "new; exit 1", "new &> out"))
-  expect parse(a, b, ExitCodes { listed: [1] }).map(command => command.words) == words(a, b)[..]
+  expect parse(a, b, ExitCodes { listed: [1] }).map(command => command.words()) == words(a, b)[..]
 }
 
 // Otherwise the rival would win by the time that the check takes.
@@ -94,8 +97,8 @@ test "with a list, the rival of a line with a | pays for the same check of stage
   [a, b] = parse(line, rival, listed)
   expect parse(rival, line, listed) == [b, a]
 
-  (setup, _) = a.words[6].cut('\n')
+  (setup, _) = a.words()[6].cut('\n')
   at_exit = `trap "$_race_check" EXIT`
   expect setup.contains("PIPESTATUS") and setup.contains(at_exit)
-  expect b.words == a.words[..6] + ["{setup.replace(at_exit, `eval "$_race_check"`)}\n{rival}"]
+  expect b.words() == a.words()[..6] + ["{setup.replace(at_exit, `eval "$_race_check"`)}\n{rival}"]
 }

@@ -14,13 +14,13 @@ import ./percent { Percent, million }
 import ./race { Ending, Race, Rules }
 import ./reaper { Reaper }
 import ./report
-import ./search
+import ./search { CannotStart, Program }
 import ./steps { Steps }
 import ./syntax
 import ./waits
 
 // No process is started without the cleanup that `child.run` promises.
-claim never uses programs except [child.run, search.find, Reaper.new]
+claim never uses programs except [child.run, Program.find, Reaper.new]
 claim never uses exec.start except [child.run]
 
 // Nor is a command run without going through its steps.
@@ -104,11 +104,11 @@ fn exit_code(ending: Ending) -> u8 {
 }
 
 fn run(options: Options) -> u8 {
-  programs = commands.parse(options.a, options.b, options.allow_exit)
+  var jobs = commands.parse(options.a, options.b, options.allow_exit)
   steps_by_side = options.steps()
   timeout = options.timeout else (options.budget / 4)
   waits.check_available()
-  files = programs.map(command => search.find(command.words[0]))
+  for edit job in jobs { job.program.find() }
   cleaner = Reaper.new()
 
   var result = Race.new(options.rules())
@@ -118,7 +118,7 @@ fn run(options: Options) -> u8 {
     ending = sockets.receive_signals([:cont], resumes => result.run(side => {
       pauses.run_unpaused(resumes, () => {
         at = Int(side)
-        steps.run(programs[at], files[at], steps_by_side[at], timeout, cleaner)
+        steps.run(jobs[at], steps_by_side[at], timeout, cleaner)
       })
     }))
 
@@ -139,7 +139,7 @@ fn print(text: Str) {
 fn main() -> u8 {
   options = cli.read<Options>("fair-race") catch e { return cli.report(e) }
   run(options) catch e {
-    is_bash_missing = e is search.CannotStart { program: "bash", .. }
+    is_bash_missing = e is CannotStart(cannot) and cannot.program.name == "bash"
     context = if is_bash_missing { options.why_bash() } else { "" }
     io.report(2, "fair-race: {system.unquoted_line("{context}{e}")}")
   }

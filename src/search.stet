@@ -2,37 +2,44 @@
 import exec
 import system
 
+// `name` is as it was written, and `file` is what's run for it.
+pub type Program { pub readonly name: Text, pub readonly file: Text }
+
+// Until `find` has been called, each start of the program searches for it.
+pub fn Program.new(name: Str) -> Program { Program { name, file: name } }
+
 // `cause` is none for a file that isn't a program.
-pub data CannotStart { program: Text, cause: system.FsError? }
+pub data CannotStart { program: Program, cause: system.FsError? }
 
 pub CannotStart is Shown {
   fn text(self) -> Text {
     reason: Text = if @cause is some(cause) { "{cause}" } else { "it isn't a program" }
-    "can't run {@program}: {reason}"
+    "can't run {@program.name}: {reason}"
   }
 }
 
 // What dash searches if PATH isn't set.
 const default_path: Setting = "/usr/local/sbin:/usr/local/bin:/usr/sbin:/usr/bin:/sbin:/bin"
 
-// Returns the file that /bin/sh would run for `program`. A path is left as it is, and needn't exist
-// yet, since a prepare step may make it.
-pub fn find(program: Str) -> Text {
+// Settles on the file that /bin/sh would run. A path is left as it is, and needn't exist yet, since
+// a prepare step may make it.
+pub fn Program.find(edit self) {
   claim never uses programs except [exec.check_exists]
 
-  if program.has('/') { return program }
+  if @name.has('/') { return }
 
   var cause: system.FsError = :missing
   folders = Env.get("PATH") else default_path
   for folder in folders.split(':') {
-    file = "{if folder.is_empty() { "." } else { folder }}/{program}"
+    file = "{if folder.is_empty() { "." } else { folder }}/{@name}"
     exec.check_exists(exec.any_program(file)) catch e {
       if e is :denied { cause = :denied }
       continue
     }
 
-    return file
+    @file = file
+    return
   }
 
-  fail CannotStart { program, cause }
+  fail CannotStart { program: self, cause }
 }

@@ -1,6 +1,6 @@
 // Puts the untimed steps around a run of a command.
-import ./child { ProcessOutcome }
-import ./commands { Command }
+import ./child { Job, ProcessOutcome }
+import ./commands
 import ./reaper { Reaper }
 import ./runs { Outcome }
 
@@ -9,45 +9,30 @@ pub data Steps { prepare: Text? = none, check: Text? = none }
 
 pub fn Steps.lines(self) -> List<Text> { [@prepare, @check].filter_map(step => copy step) }
 
-// `file` is the command's program. Returns none if the command or a step was cut short.
-pub fn run(
-  command: Command,
-  file: Text,
-  steps: Steps,
-  timeout: Duration,
-  cleaner: Reaper,
-) -> Outcome? {
+// Returns none if the command or a step was cut short.
+pub fn run(command: Job, steps: Steps, timeout: Duration, cleaner: Reaper) -> Outcome? {
   spec command_at = Int(steps.prepare is not none)
 
   // The prepare step comes first, then the command and then the check, each with the whole timeout.
-  claim before child.run(words, limit, _, _, _, _) {
+  claim before child.run(job, limit, _) {
     at = child.run.calls.size
     limit == timeout
       and if at < command_at {
-        steps.prepare is some(line) and words == commands.parse_step(line)
+        steps.prepare is some(line) and job == commands.parse_step(line)
       } else if at == command_at {
-        words == command.words
+        job == command
       } else {
-        at == command_at + 1 and steps.check is some(line) and words == commands.parse_step(line)
+        at == command_at + 1 and steps.check is some(line) and job == commands.parse_step(line)
       }
   }
 
-  // The command's program is the one that was found for it, so no search for it is timed.
-  claim before child.run(_, _, _, _, _, found) {
-    if child.run.calls.size == command_at { found == file } else { found is none }
-  }
-
   // The list of exit codes serves the command, and never excuses a step.
-  claim before child.run(_, _, _, _, allowed, _) {
-    if child.run.calls.size == command_at {
-      allowed == command.allowed
-    } else {
-      allowed.listed.is_empty()
-    }
+  claim before child.run(job, _, _) {
+    child.run.calls.size == command_at or job.allowed.listed.is_empty()
   }
 
   // Nothing follows a part that failed, was cut short or couldn't be cleaned up.
-  claim before child.run(_, _, _, _, _, _) {
+  claim before child.run(_, _, _) {
     child.run never failed and every child.run returned part { part is some(:timed(_)) }
   }
 
@@ -67,7 +52,7 @@ pub fn run(
     return :unprepared(failure)
   }
 
-  ran = try child.run(command.words, timeout, cleaner, allowed: command.allowed, file: file)
+  ran = try child.run(command, timeout, cleaner)
   timing = match ran {
     :timed(finished) => finished
     :failed(failure) => return :failed(failure)
@@ -82,5 +67,5 @@ pub fn run(
 
 // A step is watched as a command is, since that's what reaps its orphans while it runs.
 fn run_step(line: Str, timeout: Duration, cleaner: Reaper) -> ProcessOutcome? {
-  child.run(commands.parse_step(line), timeout, cleaner, error: :inherit)
+  child.run(commands.parse_step(line), timeout, cleaner)
 }
