@@ -15,10 +15,7 @@ pub fn run_unpaused<E>(resumes: SignalQueue, run_once: fn() -> Outcome? fails E)
 
 // A kill or a bad exit code owes nothing to the clock, as a hang may, so it always stands.
 fn failed_by_itself(outcome: Outcome) -> Bool {
-  match outcome {
-    :timed(_) => false
-    :failed(failure) | :failed_check(failure) | :unprepared(failure) => failure is not :hung
-  }
+  outcome is :failed(fault) and fault.failure is not :hung
 }
 
 // Takes a SIGCONT from the queue, even if the budget has run out.

@@ -1,5 +1,5 @@
 import sockets { FakeSignals, Signals }
-import ./runs { Failure, Timing }
+import ./runs { Part, Timing, failed }
 
 with Signals = FakeSignals.new()
 
@@ -22,13 +22,11 @@ fn run_with_pause(first: Outcome, time_left: Duration = 1m) -> Outcome? {
 }
 
 test "a paused run is repeated if it was timed or called hung" {
-  expect run_with_pause(each(timed, :failed(:hung), :failed_check(:hung), :unprepared(:hung)))
-    == repeated
+  expect run_with_pause(each(timed, failed(each(Part.all), :hung))) == repeated
 }
 
 test "a pause doesn't hide a kill or a bad exit code" {
-  failure: Failure = each(:exited(3), :killed(11))
-  outcome: Outcome = each(:failed(failure), :failed_check(failure), :unprepared(failure))
+  outcome = failed(each(Part.all), each(:exited(3), :killed(11)))
   expect run_with_pause(outcome) == outcome
 }
 

@@ -3,7 +3,7 @@ import tasks
 import ./boundary { ErrorRate }
 import ./evidence { Side, Verdict }
 import ./percent { Percent }
-import ./runs { Failure, Outcome }
+import ./runs { Failure, Fault, Outcome }
 import ./tally { Tally }
 
 pub data Rules {
@@ -15,24 +15,7 @@ pub data Rules {
 }
 
 // How a command's runs have ended, warm-ups included.
-pub data Health {
-  finished: Size = 0,
-  failed: Size = 0,
-  last_failure: Failure? = none,
-  was_check: Bool = false,  // whether that failure was the check's, and not the command's
-}
-
-fn Health.note(edit self, outcome: Outcome) {
-  match outcome {
-    :timed(_) => @finished += 1
-    :failed(failure) | :failed_check(failure) => {
-      @failed += 1
-      @last_failure = failure
-      @was_check = outcome is :failed_check(_)
-    }
-    :unprepared(_) => {}  // The command wasn't run.
-  }
-}
+pub data Health { finished: Size = 0, failed: Size = 0, last_fault: Fault? = none }
 
 // A command that fails this often before it has ever worked is probably mistyped.
 const tries_to_work = 5
@@ -61,6 +44,8 @@ pub fn Race.new(rules: Rules) -> Race { Race { rules, tally: Tally.new(rules.err
 pub fn Race.health(self, side: Side) -> Health {
   if side is :a { @health_a } else { @health_b }
 }
+
+spec fn is_unprepared(outcome: Outcome) -> Bool { outcome is :failed(Fault { part: :prepare, .. }) }
 
 spec fn Race.verdict(self) -> Verdict? { @tally.evidence.verdict(@rules.margin) }
 
@@ -91,7 +76,7 @@ fn Race.run_pairs<E>(edit self, run_once: fn(Side) -> Outcome? fails E) -> Endin
   }
 
   // Nor does a pair in which a command couldn't be prepared.
-  claim before Tally.add(_, a, b, _) { a is not :unprepared(_) and b is not :unprepared(_) }
+  claim before Tally.add(_, a, b, _) { not is_unprepared(a) and not is_unprepared(b) }
 
   claim before Race.run_pair(_, _) {
     Tally.add.calls.size == max(Race.run_pair.calls.size - old @rules.warm_ups, 0)
@@ -136,10 +121,16 @@ fn Race.run_side<E>(edit self, side: Side, run_once: fn(Side) -> Outcome? fails 
   if tasks.is_canceled() { return none }
   outcome = try run_once(side)
   edit health = if side is :a { @health_a } else { @health_b }
-  health.note(outcome)
+  match outcome {
+    :timed(_) => health.finished += 1
+    // The command wasn't run, and any later run would start from an unknown state.
+    :failed(Fault { part: :prepare, failure }) => fail Unprepared { side, failure }
+    :failed(fault) => {
+      health.failed += 1
+      health.last_fault = fault
+    }
+  }
 
-  // Any later run would start from an unknown state.
-  if outcome is :unprepared(failure) { fail Unprepared { side, failure } }
   outcome
 }
 

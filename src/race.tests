@@ -1,5 +1,5 @@
 import random
-import ./runs { Timing }
+import ./runs { Timing, failed }
 
 const usual = Rules {
   margin: Percent { ppm: 20_000 },
@@ -108,17 +108,22 @@ test "a quick crash doesn't make a command look fast" {
   ending = race.run(side => {
     if side is :a { return run_for(10_000) }
     runs_of_b += 1
-    if runs_of_b % 4 == 0 { run_for(20_000) } else { :failed(:killed(11)) }
+    if runs_of_b % 4 == 0 { run_for(20_000) } else { failed(:command, :killed(11)) }
   })
 
   expect ending == :answered(:faster(:a))
-  expect race.health(:b) == Health { finished: 8, failed: 24, last_failure: :killed(11) }
+  expect race.health(:b) == Health {
+    finished: 8,
+    failed: 24,
+    last_fault: Fault { part: :command, failure: :killed(11) },
+  }
+
   expect race.tally.failed_pairs == 21
 }
 
 test "gives up on a command that has never worked" {
   culprit = each(Side.all)
-  failure: Outcome = each(:failed(:exited(1)), :failed_check(:exited(1)))
+  failure: Outcome = each(failed(:command, :exited(1)), failed(:check, :exited(1)))
   var race = Race.new(usual)
   expect race.run(side => if side == culprit { failure } else { run_for(1000) }) == :broken(culprit)
   expect race.health(culprit).failed == 5
@@ -129,7 +134,7 @@ test "a failed prepare step ends the race at once, and neither its run nor its p
   var race = Race.new(usual), order = List<Side>()
   ending = race.run(side => {
     order.push(side)
-    if order.size > earlier_runs { :unprepared(:exited(3)) } else { run_for(1000) }
+    if order.size > earlier_runs { failed(:prepare, :exited(3)) } else { run_for(1000) }
   })
 
   expect order.size == earlier_runs + 1
@@ -145,7 +150,11 @@ test "a command that has worked once is tried until the budget ends" {
   var race = Race.new(usual), has_worked = false
   ending = race.run(side => {
     outcome = try run_for(100_000)
-    if side == culprit and replace(edit has_worked, true) { :failed(:exited(1)) } else { outcome }
+    if side == culprit and replace(edit has_worked, true) {
+      failed(:command, :exited(1))
+    } else {
+      outcome
+    }
   })
 
   expect ending == :out_of_time and race.health(culprit).failed > 250

@@ -5,7 +5,7 @@ import ./evidence { Elapsed, Estimate, Side, Verdict, gap, median }
 import ./exit_codes { ExitCodes }
 import ./percent { Percent, million }
 import ./race { Ending, Health, Race }
-import ./runs { Failure }
+import ./runs { Failure, Fault }
 import ./stages
 import ./steps { Steps }
 import ./syntax
@@ -31,11 +31,12 @@ pub fn write(
   if result.tally.discards.culprit() is some(side) { lines.push(blame_line(result.tally, side)) }
   for side in Side.all {
     health = result.health(side)
-    failure = health.last_failure else continue
-    lines.push(failure_line(side, health, failure))
-    failed_line: Text? = if health.was_check { steps[Int(side)].check } else { commands[Int(side)] }
-    if is_broken_pipe(failed_line, failure) {
-      needs_listing = not health.was_check and stages.are_checked(commands[Int(side)], codes)
+    fault = health.last_fault else continue
+    lines.push(failure_line(side, health, fault))
+    was_check = fault.part is :check
+    failed_line: Text? = if was_check { steps[Int(side)].check } else { commands[Int(side)] }
+    if is_broken_pipe(failed_line, fault.failure) {
+      needs_listing = not was_check and stages.are_checked(commands[Int(side)], codes)
       lines.push(if needs_listing { unlisted_broken_pipe_line } else { broken_pipe_line })
     }
   }
@@ -200,11 +201,11 @@ fn blame_line(books: Tally, side: Side) -> Text {
     + "the pairs that were kept may flatter it. To keep more of them, raise --max-wait."
 }
 
-fn failure_line(side: Side, health: Health, failure: Failure) -> Text {
+fn failure_line(side: Side, health: Health, fault: Fault) -> Text {
   share =
     "{health.failed.with_commas()} of {(health.failed + health.finished).with_noun("run", "runs")}"
-  how: Text = if health.was_check { "didn't pass its check, which {failure}" } else { "{failure}" }
-  "{side.label} failed in {share}, warm-ups included. The last to fail {how}."
+  subject = if fault.part is :check { "didn't pass its check, which " } else { "" }
+  "{side.label} failed in {share}, warm-ups included. The last to fail {subject}{fault.failure}."
 }
 
 // `line` is the command or the step that ended with `failure`.

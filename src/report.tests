@@ -1,5 +1,5 @@
 import ./race { Rules }
-import ./runs { Outcome, Timing, Work }
+import ./runs { Outcome, Timing, Work, failed }
 
 fn took(elapsed: Elapsed, waited: Size = 0) -> Outcome { :timed(Timing { elapsed, waited }) }
 
@@ -65,18 +65,19 @@ test "rounding doesn't leave a verdict saying more than its interval" {
 }
 
 test "no pair was kept" {
-  expect report_on([(took(1000), :failed(:hung)), (took(1000, 900), took(1000, 900))]) == """
-    No answer: the time budget ran out.
-    There's no estimate, since no pair was kept.
+  expect report_on([(took(1000), failed(:command, :hung)), (took(1000, 900), took(1000, 900))])
+    == """
+      No answer: the time budget ran out.
+      There's no estimate, since no pair was kept.
 
-       median  mean  slowest  command
-    A       -     -        -  ./old
-    B       -     -        -  ./new --fast
+         median  mean  slowest  command
+      A       -     -        -  ./old
+      B       -     -        -  ./new --fast
 
-    2 pairs: 0 kept, 1 set aside for scheduling delays, 1 dropped for a failed run.
-    B failed in 1 of 2 runs, warm-ups included. The last to fail was still running at the timeout.
+      2 pairs: 0 kept, 1 set aside for scheduling delays, 1 dropped for a failed run.
+      B failed in 1 of 2 runs, warm-ups included. The last to fail was still running at the timeout.
 
-    """
+      """
 }
 
 test "an estimate from too few pairs says so" {
@@ -109,7 +110,7 @@ test "the table has the kept pairs' times, in whatever order they came" {
   text = report_on([
     (took(9000), took(1000)),
     (took(1000), took(5000)),
-    (took(70_000), :failed(:hung)),
+    (took(70_000), failed(:command, :hung)),
     (took(80_000), took(80_000, 40_000)),
     (took(2000), took(1500)),
   ])
@@ -125,7 +126,7 @@ test "a command can't put control characters in the report" {
 }
 
 test "names the command that never worked" {
-  crash: Outcome = :failed(:killed(11))
+  crash: Outcome = failed(:command, :killed(11))
   expect report_on(List.filled(5, (crash, took(1000)))).starts_with("No answer: A failed every")
   expect report_on(List.filled(5, (took(1000), crash))).starts_with("No answer: B failed every")
 }
@@ -133,9 +134,9 @@ test "names the command that never worked" {
 test "a broken pipe is explained just after the failure of a line that has a |, and only then" {
   (a, b): (Text, Text) = (each("yes | head", "old"), each("yes | head", "new"))
   (code_a, code_b) = (each(141, 1), each(141, 1))
-  earlier: Outcome = :failed(:exited(each(141, 1)))
+  earlier: Outcome = failed(:command, :exited(each(141, 1)))
   text = report_on(
-    [(earlier, earlier), (:failed(:exited(code_a)), :failed(:exited(code_b)))],
+    [(earlier, earlier), (failed(:command, :exited(code_a)), failed(:command, :exited(code_b)))],
     lines: [a, b],
   )
 
@@ -158,8 +159,13 @@ const pipe_hint =
 test "the failure line and its hint go by the last to fail, be it the command or its check" {
   (command, check): (Text, Text) = (each("yes | head", "new"), each("yes | head", "cmp a b"))
   (code, was_check) = (each(141, 1), each(false, true))
-  earlier: Outcome = each(:failed(:exited(141)), :failed_check(:exited(141)))
-  last: Outcome = if was_check { :failed_check(:exited(code)) } else { :failed(:exited(code)) }
+  earlier: Outcome = each(failed(:command, :exited(141)), failed(:check, :exited(141)))
+  last: Outcome = if was_check {
+    failed(:check, :exited(code))
+  } else {
+    failed(:command, :exited(code))
+  }
+
   text = report_on(
     [(took(1000), earlier), (took(1000), last), (took(1000), took(1000))],
     lines: ["a | b", command],
@@ -181,13 +187,13 @@ test "with a list, the hint for a command's broken pipe is to list 141, but a st
   broken: Failure = :exited(141)
   (outcome, command, hint): (Outcome, Text, Text) = each(
     (
-      :failed(broken),
+      failed(:command, broken),
       "a | b",
       "Code 141 usually means a broken pipe. To allow that, add 141 to --allow-exit.\n",
     ),
-    (:failed(broken), "old", ""),
-    (:failed_check(broken), "a | b", pipe_hint),
-    (:unprepared(broken), "a | b", pipe_hint),
+    (failed(:command, broken), "old", ""),
+    (failed(:check, broken), "a | b", pipe_hint),
+    (failed(:prepare, broken), "a | b", pipe_hint),
   )
   text = report_on(
     [(outcome, took(1000))],
@@ -204,8 +210,8 @@ test "a failed prepare step comes after the failures and before the warning, wit
   text = report_on(
     [
       (worked(9, 9), took(1000)),
-      (:failed(:exited(141)), :failed(:hung)),
-      (took(1000), :unprepared(:exited(code))),
+      (failed(:command, :exited(141)), failed(:command, :hung)),
+      (took(1000), failed(:prepare, :exited(code))),
     ],
     lines: ["a | b", command],
     steps: [Steps { prepare: "c | d" }, Steps { prepare, check: "e | f" }],
@@ -249,14 +255,14 @@ test "the warning of unwatched work goes by the total over the kept runs, and ne
 }
 
 test "a pair that isn't kept neither brings that warning nor holds it back" {
-  other = each(took(1000, 900), :failed(:hung))
+  other = each(took(1000, 900), failed(:command, :hung))
   expect not report_on([(worked(900, 900), other), (other, worked(900, 900))]).contains("Most of")
   expect report_on([(other, worked(900, 0)), (took(1000), worked(9, 9))]).contains("Most of B's")
 }
 
 test "that warning comes after every other line" {
   text = report_on(
-    [(took(1000), :failed(:hung))]
+    [(took(1000), failed(:command, :hung))]
       + List.filled_by(50, i => (took(1000), worked(9, 9, if i == 0 { 13_000 } else { 1000 })))
   )
   expect text.ends_with("""

@@ -35,12 +35,16 @@ pub Failure is Shown {
   }
 }
 
-// A failure has no time in it, so none can be counted by mistake.
-pub type Outcome =
-  | timed(Timing)
-  | failed(Failure)        // the command failed
-  | failed_check(Failure)  // the command worked, and its check failed
-  | unprepared(Failure)    // the prepare step failed, so the command wasn't run
+// The parts of a run, in order. Each only follows one that worked.
+pub type Part = prepare | command | check
+
+// Which part of a run failed, and how.
+pub data Fault { part: Part, failure: Failure }
+
+// A fault has no time in it, so none can be counted by mistake.
+pub type Outcome = timed(Timing) | failed(Fault)
+
+pub fn failed(part: Part, failure: Failure) -> Outcome { :failed(Fault { part, failure }) }
 
 // Starting a process costs about this much waiting, in microseconds, even on an idle machine.
 const unavoidable_wait = 200

@@ -2,7 +2,7 @@
 import ./child { Job, ProcessOutcome }
 import ./commands
 import ./reaper { Reaper }
-import ./runs { Outcome }
+import ./runs { Outcome, failed }
 
 // One command's steps, as the user wrote them.
 pub data Steps { prepare: Text? = none, check: Text? = none }
@@ -49,17 +49,17 @@ pub fn run(command: Job, steps: Steps, timeout: Duration, cleaner: Reaper) -> Ou
   }
 
   if steps.prepare is some(line) and (try run_step(line, timeout, cleaner)) is :failed(failure) {
-    return :unprepared(failure)
+    return failed(:prepare, failure)
   }
 
   ran = try child.run(command, timeout, cleaner)
   timing = match ran {
     :timed(finished) => finished
-    :failed(failure) => return :failed(failure)
+    :failed(failure) => return failed(:command, failure)
   }
 
   if steps.check is some(line) and (try run_step(line, timeout, cleaner)) is :failed(failure) {
-    return :failed_check(failure)
+    return failed(:check, failure)
   }
 
   :timed(timing)

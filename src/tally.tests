@@ -1,4 +1,4 @@
-import ./runs { Timing }
+import ./runs { Timing, failed }
 
 type Kind = quick | slow | delayed | crashed | hung
 
@@ -7,8 +7,8 @@ fn Kind.outcome(self) -> Outcome {
     :quick => :timed(Timing { elapsed: 1000, waited: 10 })
     :slow => :timed(Timing { elapsed: 1_000_000, waited: 10 })
     :delayed => :timed(Timing { elapsed: 2000, waited: 1000 })
-    :crashed => :failed(:killed(11))
-    :hung => :failed(:hung)
+    :crashed => failed(:command, :killed(11))
+    :hung => failed(:command, :hung)
   }
 }
 
