@@ -1,42 +1,94 @@
-// Turns the lines of the commands and their steps into programs and arguments.
+// Decides, once for a race, how the lines of its commands and their steps are run.
 import ./child { Job }
 import ./exit_codes { ExitCodes }
+import ./runs { Part }
 import ./search { Program }
 import ./stages
-import ./syntax { is_lone_exit_or_exec, needs_bash, needs_shell }
+import ./syntax { has_pipe, is_lone_exit_or_exec, needs_bash, needs_shell }
 
-// A program and its arguments.
-type Words = List<Text> where it.size > 0
+// One command and its steps, as the user wrote them.
+pub data Written { command: Text, prepare: Text? = none, check: Text? = none }
 
-// A shell takes time to start, so it's avoided if possible, and otherwise both commands pay for it.
-pub fn parse(a: Str, b: Str, codes: ExitCodes) -> [Job; 2] {
-  require not a.is_blank() and not b.is_blank()
+// How the user can allow a broken pipe in a line.
+pub type PipeRemedy = turn_off_pipefail | list_141
+
+// `pipe_remedy` is none for a line with no pipe to break.
+pub data Line { text: Text, job: Job, pipe_remedy: PipeRemedy? }
+
+// One side of the race.
+pub type Contender {
+  pub readonly prepare: Line?,
+  pub readonly command: Line,
+  pub readonly check: Line?,
+}
+  // The list of exit codes never excuses a step.
+  claim if @prepare is some(step) { step.job.allowed.listed.is_empty() }
+  claim if @check is some(step) { step.job.allowed.listed.is_empty() }
+
+pub fn Contender.line(self, part: Part) -> Line? {
+  match part {
+    :prepare => @prepare
+    :command => @command
+    :check => @check
+  }
+}
+
+// Keeps the search of PATH out of the command's times. A step isn't timed, so its shell is only
+// searched for when it's reached.
+pub fn Contender.find_program(edit self) { @command.job.program.find() }
+
+// Returns A and B.
+pub fn parse(a: Written, b: Written, codes: ExitCodes) -> [Contender; 2] {
+  require not a.command.is_blank() and not b.command.is_blank()
 
   // Neither command is allowed a code that wasn't listed.
   claim if succeeds {
-    every command in result {
-      every code in command.allowed.listed { codes.listed.has(code) }
+    every contender in result {
+      every code in contender.command.job.allowed.listed { codes.listed.has(code) }
     }
   }
 
-  stages.require_plain(:a, a, codes)
-  stages.require_plain(:b, b, codes)
-  [parse_one(a, b, codes), parse_one(b, a, codes)]
+  stages.require_plain(:a, a.command, codes)
+  stages.require_plain(:b, b.command, codes)
+  why_bash = reason_for_bash(a.lines() + b.lines())
+  [parse_side(a, b.command, codes, why_bash), parse_side(b, a.command, codes, why_bash)]
 }
 
-fn parse_one(line: Str, rival: Str, codes: ExitCodes) -> Job {
-  claim every code in result.allowed.listed { codes.listed.has(code) }
+fn Written.lines(self) -> List<Text> { [@prepare, @command, @check].filter_map(line => copy line) }
+
+// For the error if bash can't be run. It's none if no line calls for bash.
+fn reason_for_bash(lines: [Text]) -> Str? {
+  if lines.any(has_pipe) { return "a race with a | needs bash, for its pipefail" }
+  if lines.any(needs_bash) { "a race with a &> needs bash" } else { none }
+}
+
+fn parse_side(own: Written, rival: Str, codes: ExitCodes, why_bash: Str?) -> Contender {
+  // Each step is made from its own line, and from no other.
+  claim result.prepare == parse_step(own.prepare, why_bash)
+  claim result.check == parse_step(own.check, why_bash)
+
+  Contender {
+    prepare: parse_step(own.prepare, why_bash),
+    command: parse_command(own.command, rival, codes, why_bash),
+    check: parse_step(own.check, why_bash),
+  }
+}
+
+// A shell takes time to start, so it's avoided if possible, and otherwise both commands pay for it.
+fn parse_command(line: Str, rival: Str, codes: ExitCodes, why_bash: Str?) -> Line {
+  claim every code in result.job.allowed.listed { codes.listed.has(code) }
 
   // A listed code is only withheld if it could stand for a signal.
-  claim every code in codes.listed { 129 <= code <= 192 or result.allowed.listed.has(code) }
+  claim every code in codes.listed { 129 <= code <= 192 or result.job.allowed.listed.has(code) }
 
   // A shell's report of a crash, by SIGHUP to SIGUSR2 or by SIGTERM, is never excused.
   claim if (needs_shell(line) or needs_shell(rival)) and not is_lone_exit_or_exec(line) {
-    every code in result.allowed.listed { code is not 129..=140 | 143 }
+    every code in result.job.allowed.listed { code is not 129..=140 | 143 }
   }
 
   if not needs_shell(line) and not needs_shell(rival) {
-    return Job { ..job_for(split(line)), allowed: codes }
+    job = Job { ..job_for(split(line), why_bash), allowed: codes }
+    return Line { text: line, job, pipe_remedy: none }
   }
 
   allowed = if is_lone_exit_or_exec(line) { codes } else { codes.without_crashes() }
@@ -50,24 +102,39 @@ fn parse_one(line: Str, rival: Str, codes: ExitCodes) -> Job {
     in_shell(line)
   }
 
-  Job { ..job_for(words), allowed }
-}
-
-// A step isn't timed, so its shell needn't match any other line's.
-pub fn parse_step(line: Str) -> Job {
-  Job {
-    ..job_for(if needs_bash(line) { in_bash(line) } else { in_shell(line) }),
-    shows_errors: true,
+  Line {
+    text: line,
+    job: Job { ..job_for(words, why_bash), allowed },
+    pipe_remedy: if stages.are_checked(line, codes) { :list_141 } else { pipefail_remedy(line) },
   }
 }
 
-fn job_for(words: Words) -> Job {
-  Job { program: Program.new(words[0]), arguments: words[1..] }
+// A step isn't timed, so its shell needn't match any other line's.
+fn parse_step(step: Text?, why_bash: Str?) -> Line? {
+  line = try step
+  words = if needs_bash(line) { in_bash(line) } else { in_shell(line) }
+  job = Job { ..job_for(words, why_bash), shows_errors: true }
+  Line { text: line, job, pipe_remedy: pipefail_remedy(line) }
 }
+
+fn pipefail_remedy(line: Str) -> PipeRemedy? {
+  if has_pipe(line) { :turn_off_pipefail } else { none }
+}
+
+// A program and its arguments.
+type Words = List<Text> where it.size > 0
+
+const bash = "bash"
+
+fn split(line: Str) -> Words { line.words().map(word => copy word) }
 
 fn in_shell(line: Str) -> Words { ["/bin/sh", "-c", "--", copy line] }
 
 // Under ssh, bash would otherwise read ~/.bashrc at the start of every run.
-fn in_bash(line: Str) -> Words { ["bash", "--norc", "-o", "pipefail", "-c", "--", copy line] }
+fn in_bash(line: Str) -> Words { [bash, "--norc", "-o", "pipefail", "-c", "--", copy line] }
 
-fn split(line: Str) -> Words { line.words().map(word => copy word) }
+// A plain command that names bash may be the first to miss it, so it gets the race's reason too.
+fn job_for(words: Words, why_bash: Str?) -> Job {
+  why_needed = if words[0] == bash { why_bash } else { none }
+  Job { program: Program.new(words[0], why_needed), arguments: words[1..] }
+}

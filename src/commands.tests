@@ -4,9 +4,20 @@ import ./syntax { Piece, spell }
 
 fn Job.words(self) -> Words { [copy @program.name] + @arguments }
 
+// The jobs for two commands that have no steps.
+fn jobs(a: Str, b: Str, codes: ExitCodes) -> [Job; 2] {
+  [first, second] = parse(Written { command: a }, Written { command: b }, codes)
+  [first.command.job, second.command.job]
+}
+
 fn words(a: Str, b: Str) -> [Words; 2] {
-  [first, second] = parse(a, b, only_zero)
+  [first, second] = jobs(a, b, only_zero)
   [first.words(), second.words()]
+}
+
+fn step_words(line: Str) -> Words {
+  step = parse_step(line, none) else panic("there is a line")
+  step.job.words()
 }
 
 test "plain commands are run directly" {
@@ -46,8 +57,8 @@ test "if either command has a |, both get bash with pipefail" {
 }
 
 test "a step always gets a shell, which is bash if its line calls for it" {
-  expect parse_step("make clean").words() == ["/bin/sh", "-c", "--", "make clean"]
-  expect parse_step("a || b").words() == ["bash", "--norc", "-o", "pipefail", "-c", "--", "a || b"]
+  expect step_words("make clean") == ["/bin/sh", "-c", "--", "make clean"]
+  expect step_words("a || b") == ["bash", "--norc", "-o", "pipefail", "-c", "--", "a || b"]
 }
 
 test "bash runs just the lines that have a | or a &> anywhere, and their rivals" (
@@ -58,7 +69,7 @@ test "bash runs just the lines that have a | or a &> anywhere, and their rivals"
       .filled_by(pieces.size, at => at)
       .any(at => pieces[at] is :and_sign and pieces.get(at + 1) == :arrow)
   line = spell(pieces)
-  for started in words(line, "new")[..] + words("old", line) + [parse_step(line).words()] {
+  for started in words(line, "new")[..] + words("old", line) + [step_words(line)] {
     expect (started[0] == "bash") == calls_for_bash
   }
 }
@@ -80,22 +91,22 @@ test "a crash's code is only allowed where no shell could have made it of a cras
     ("exec > out\nold", "new", false),
   )
   listed = ExitCodes { listed: [1, 139] }
-  for command in [parse(line, rival, listed)[0], parse(rival, line, listed)[1]] {
+  for command in [jobs(line, rival, listed)[0], jobs(rival, line, listed)[1]] {
     expect command.allowed.allows(1) and command.allowed.allows(139) == is_allowed
   }
 }
 
 test "a list changes how the commands are run only if one of them has a |" {
   (a, b) = (each("old", "old > out", "old &> out"), each("new", "new; exit 1", "new &> out"))
-  expect parse(a, b, ExitCodes { listed: [1] }).map(command => command.words()) == words(a, b)[..]
+  expect jobs(a, b, ExitCodes { listed: [1] }).map(command => command.words()) == words(a, b)[..]
 }
 
 // Otherwise the rival would win by the time that the check takes.
 test "with a list, the rival of a line with a | pays for the same check of stages" {
   (line, rival) = (each(`/bin/true "|"`, "a | b"), each(`/bin/true "x"`, "new", "new &> out"))
   listed = ExitCodes { listed: [1] }
-  [a, b] = parse(line, rival, listed)
-  expect parse(rival, line, listed) == [b, a]
+  [a, b] = jobs(line, rival, listed)
+  expect jobs(rival, line, listed) == [b, a]
 
   (setup, _) = a.words()[6].cut('\n')
   at_exit = `trap "$_race_check" EXIT`

@@ -6,7 +6,7 @@ import sockets
 import system
 import tasks
 import ./child
-import ./commands
+import ./commands { Contender, Written }
 import ./exit_codes { ExitCodes, only_zero }
 import ./interrupts
 import ./pauses
@@ -14,9 +14,8 @@ import ./percent { Percent, million }
 import ./race { Ending, Race, Rules }
 import ./reaper { Reaper }
 import ./report
-import ./search { CannotStart, Program }
-import ./steps { Steps }
-import ./syntax
+import ./search { Program }
+import ./steps
 import ./waits
 
 // No process is started without the cleanup that `child.run` promises.
@@ -80,19 +79,13 @@ fn Options.rules(self) -> Rules {
   }
 }
 
-// A's and B's.
-fn Options.steps(self) -> [Steps; 2] {
-  [
-    Steps { prepare: @prepare_a else @prepare, check: @check_a else @check },
-    Steps { prepare: @prepare_b else @prepare, check: @check_b else @check },
-  ]
-}
-
-// Begins the error for a bash that can't be run. It's empty if no line calls for bash.
-fn Options.why_bash(self) -> Str {
-  lines = @steps().flat_map(own => own.lines()) + [@a, @b]
-  if lines.any(syntax.has_pipe) { return "a race with a | needs bash, for its pipefail: " }
-  if lines.any(syntax.needs_bash) { "a race with a &> needs bash: " } else { "" }
+// A and B.
+fn Options.contenders(self) -> [Contender; 2] {
+  commands.parse(
+    Written { command: @a, prepare: @prepare_a else @prepare, check: @check_a else @check },
+    Written { command: @b, prepare: @prepare_b else @prepare, check: @check_b else @check },
+    @allow_exit,
+  )
 }
 
 fn exit_code(ending: Ending) -> u8 {
@@ -104,11 +97,10 @@ fn exit_code(ending: Ending) -> u8 {
 }
 
 fn run(options: Options) -> u8 {
-  var jobs = commands.parse(options.a, options.b, options.allow_exit)
-  steps_by_side = options.steps()
+  var contenders = options.contenders()
   timeout = options.timeout else (options.budget / 4)
   waits.check_available()
-  for edit job in jobs { job.program.find() }
+  for edit contender in contenders { contender.find_program() }
   cleaner = Reaper.new()
 
   var result = Race.new(options.rules())
@@ -116,13 +108,10 @@ fn run(options: Options) -> u8 {
   // The children have groups of their own, so a terminal's signals reach only this process.
   interrupts.stop_at_signal(() => {
     ending = sockets.receive_signals([:cont], resumes => result.run(side => {
-      pauses.run_unpaused(resumes, () => {
-        at = Int(side)
-        steps.run(jobs[at], steps_by_side[at], timeout, cleaner)
-      })
+      pauses.run_unpaused(resumes, () => steps.run(contenders[Int(side)], timeout, cleaner))
     }))
 
-    print(report.write(result, ending, [options.a, options.b], steps_by_side, options.allow_exit))
+    print(report.write(result, ending, contenders))
     exit_code(ending)
   })
 }
@@ -138,9 +127,5 @@ fn print(text: Str) {
 
 fn main() -> u8 {
   options = cli.read<Options>("fair-race") catch e { return cli.report(e) }
-  run(options) catch e {
-    is_bash_missing = e is CannotStart(cannot) and cannot.program.name == "bash"
-    context = if is_bash_missing { options.why_bash() } else { "" }
-    io.report(2, "fair-race: {system.unquoted_line("{context}{e}")}")
-  }
+  run(options) catch e { io.report(2, "fair-race: {system.unquoted_line("{e}")}") }
 }

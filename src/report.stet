@@ -1,30 +1,20 @@
 // Puts the result of a race into words.
 import printf
 import unicode
+import ./commands { Contender, PipeRemedy }
 import ./evidence { Elapsed, Estimate, Side, Verdict, gap, median }
-import ./exit_codes { ExitCodes }
 import ./percent { Percent, million }
-import ./race { Ending, Health, Race }
-import ./runs { Failure, Fault }
-import ./stages
-import ./steps { Steps }
-import ./syntax
+import ./race { Ending, Health, Race, Unprepared }
+import ./runs { Fault }
 import ./tally { Tally }
 
-// `commands` and `steps` are A's and B's, as the user wrote them, and `codes` is --allow-exit's
-// list.
-pub fn write(
-  result: Race,
-  ending: Ending,
-  commands: [Text; 2],
-  steps: [Steps; 2],
-  codes: ExitCodes,
-) -> Text {
+// `contenders` are A and B.
+pub fn write(result: Race, ending: Ending, contenders: [Contender; 2]) -> Text {
   var lines: List<Text> = [
     headline(ending, result.rules.margin),
     estimate_line(result),
     "",
-    times_table(result.tally, commands).trim_end(),
+    times_table(result.tally, contenders).trim_end(),
     "",
     pairs_line(result.tally),
   ]
@@ -32,20 +22,12 @@ pub fn write(
   for side in Side.all {
     health = result.health(side)
     fault = health.last_fault else continue
-    lines.push(failure_line(side, health, fault))
-    was_check = fault.part is :check
-    failed_line: Text? = if was_check { steps[Int(side)].check } else { commands[Int(side)] }
-    if is_broken_pipe(failed_line, fault.failure) {
-      needs_listing = not was_check and stages.are_checked(commands[Int(side)], codes)
-      lines.push(if needs_listing { unlisted_broken_pipe_line } else { broken_pipe_line })
-    }
+    lines.push(with_hint(failure_line(side, health, fault), contenders[Int(side)], fault))
   }
 
-  if ending is :unprepared(cause) {
-    lines.push("The step to prepare {cause.side.label} {cause.failure}.")
-    if is_broken_pipe(steps[Int(cause.side)].prepare, cause.failure) {
-      lines.push(broken_pipe_line)
-    }
+  if ending is :unprepared(Unprepared { side, failure }) {
+    told = "The step to prepare {side.label} {failure}."
+    lines.push(with_hint(told, contenders[Int(side)], Fault { part: :prepare, failure }))
   }
 
   if ending is :answered(verdict) and average_line(result, verdict) is some(line) {
@@ -159,7 +141,7 @@ fn signed_percent(ppm: Int) -> Text {
   if ppm > 0 { "+{amount}%" } else { "{amount}%" }
 }
 
-fn times_table(books: Tally, commands: [Text; 2]) -> Text {
+fn times_table(books: Tally, contenders: [Contender; 2]) -> Text {
   var rows: List<List<Text>> = [["", "median", "mean", "slowest", "command"]]
   for side in Side.all {
     times = books.kept.map(pair => Int(pair.of(side))).sorted()
@@ -169,7 +151,8 @@ fn times_table(books: Tally, commands: [Text; 2]) -> Text {
       ["-", "-", "-"]
     }
 
-    rows.push([copy side.label] + figures + [printf.replace_control_chars(commands[Int(side)])])
+    command = printf.replace_control_chars(contenders[Int(side)].command.text)
+    rows.push([copy side.label] + figures + [command])
   }
 
   unicode.format_table(rows, [:left, :right, :right, :right, :left])
@@ -208,16 +191,17 @@ fn failure_line(side: Side, health: Health, fault: Fault) -> Text {
   "{side.label} failed in {share}, warm-ups included. The last to fail {subject}{fault.failure}."
 }
 
-// `line` is the command or the step that ended with `failure`.
-fn is_broken_pipe(line: Text?, failure: Failure) -> Bool {
-  failure == :exited(141) and line is some(text) and syntax.has_pipe(text)
+// Follows the words about a fault with a hint, if it looks like a broken pipe.
+fn with_hint(told: Str, contender: Contender, fault: Fault) -> Text {
+  if fault.failure != :exited(141) { return told }
+  remedy = contender.line(fault.part)?.pipe_remedy else return told
+  "{told}\nCode 141 usually means a broken pipe. To allow that, {advice(remedy)}."
 }
 
-const broken_pipe_line =
-  `Code 141 usually means a broken pipe. To allow that, begin the line with "set +o pipefail;".`
-
-const unlisted_broken_pipe_line =
-  "Code 141 usually means a broken pipe. To allow that, add 141 to --allow-exit."
+table advice(remedy: PipeRemedy) -> Str {
+  :turn_off_pipefail => `begin the line with "set +o pipefail;"`
+  :list_141          => "add 141 to --allow-exit"
+}
 
 // A median can't see a command that's very slow now and then, so this says when the means disagree.
 fn average_line(result: Race, verdict: Verdict) -> Text? {

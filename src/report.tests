@@ -1,5 +1,7 @@
+import ./commands { Written }
+import ./exit_codes { ExitCodes }
 import ./race { Rules }
-import ./runs { Outcome, Timing, Work, failed }
+import ./runs { Failure, Outcome, Timing, Work, failed }
 
 fn took(elapsed: Elapsed, waited: Size = 0) -> Outcome { :timed(Timing { elapsed, waited }) }
 
@@ -7,8 +9,8 @@ fn took(elapsed: Elapsed, waited: Size = 0) -> Outcome { :timed(Timing { elapsed
 fn report_on(
   pairs: [(Outcome, Outcome)],
   margin: Size = 20_000,
-  lines: [Text; 2] = ["./old", "./new --fast"],
-  steps: [Steps; 2] = [Steps {}, Steps {}],
+  a: Written = Written { command: "./old" },
+  b: Written = Written { command: "./new --fast" },
   codes: ExitCodes = ExitCodes {},
 ) -> Text {
   var runs_so_far = 0
@@ -21,12 +23,12 @@ fn report_on(
   })
 
   ending = result.run(side => {
-    (a, b) = try pairs.get(runs_so_far / 2)
+    (of_a, of_b) = try pairs.get(runs_so_far / 2)
     runs_so_far += 1
-    if side is :a { a } else { b }
+    if side is :a { of_a } else { of_b }
   })
 
-  write(result, ending, lines, steps, codes)
+  write(result, ending, commands.parse(a, b, codes))
 }
 
 test "a winner" {
@@ -122,7 +124,8 @@ test "the table has the kept pairs' times, in whatever order they came" {
 }
 
 test "a command can't put control characters in the report" {
-  expect times_table(Tally.new(50_000), ["a\rb", "c\rd"]).count("\r") == 0
+  expect report_on([], a: Written { command: "a\rb" }, b: Written { command: "c\rd" }).count("\r")
+    == 0
 }
 
 test "names the command that never worked" {
@@ -137,7 +140,8 @@ test "a broken pipe is explained just after the failure of a line that has a |, 
   earlier: Outcome = failed(:command, :exited(each(141, 1)))
   text = report_on(
     [(earlier, earlier), (failed(:command, :exited(code_a)), failed(:command, :exited(code_b)))],
-    lines: [a, b],
+    a: Written { command: a },
+    b: Written { command: b },
   )
 
   var expected = "dropped for a failed run.\n"
@@ -168,8 +172,8 @@ test "the failure line and its hint go by the last to fail, be it the command or
 
   text = report_on(
     [(took(1000), earlier), (took(1000), last), (took(1000), took(1000))],
-    lines: ["a | b", command],
-    steps: [Steps { check: "c | d" }, Steps { check }],
+    a: Written { command: "a | b", check: "c | d" },
+    b: Written { command, check },
   )
 
   var expected = "2 dropped for a failed run.\n"
@@ -197,8 +201,8 @@ test "with a list, the hint for a command's broken pipe is to list 141, but a st
   )
   text = report_on(
     [(outcome, took(1000))],
-    lines: [command, "c | d"],
-    steps: [Steps { prepare: "e | f", check: "g | h" }, Steps {}],
+    a: Written { command, prepare: "e | f", check: "g | h" },
+    b: Written { command: "c | d" },
     codes: ExitCodes { listed: [1] },
   )
   expect text.ends_with("exited with code 141.\n{hint}")
@@ -213,8 +217,8 @@ test "a failed prepare step comes after the failures and before the warning, wit
       (failed(:command, :exited(141)), failed(:command, :hung)),
       (took(1000), failed(:prepare, :exited(code))),
     ],
-    lines: ["a | b", command],
-    steps: [Steps { prepare: "c | d" }, Steps { prepare, check: "e | f" }],
+    a: Written { command: "a | b", prepare: "c | d" },
+    b: Written { command, prepare, check: "e | f" },
   )
 
   expect text.starts_with("No answer: B could not be prepared.\nTypically, ")

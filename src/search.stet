@@ -2,11 +2,16 @@
 import exec
 import system
 
-// `name` is as it was written, and `file` is what's run for it.
-pub type Program { pub readonly name: Text, pub readonly file: Text }
+pub type Program {
+  pub readonly name: Text,  // as it was written
+  pub readonly file: Text,  // what's run for that name
+  why_needed: Text?,        // begins the error if it can't be run
+}
 
 // Until `find` has been called, each start of the program searches for it.
-pub fn Program.new(name: Str) -> Program { Program { name, file: name } }
+pub fn Program.new(name: Str, why_needed: Str? = none) -> Program {
+  Program { name, file: name, why_needed }
+}
 
 // `cause` is none for a file that isn't a program.
 pub data CannotStart { program: Program, cause: system.FsError? }
@@ -14,7 +19,8 @@ pub data CannotStart { program: Program, cause: system.FsError? }
 pub CannotStart is Shown {
   fn text(self) -> Text {
     reason: Text = if @cause is some(cause) { "{cause}" } else { "it isn't a program" }
-    "can't run {@program.name}: {reason}"
+    problem = "can't run {@program.name}: {reason}"
+    if @program.why_needed is some(why) { "{why}: {problem}" } else { problem }
   }
 }
 
