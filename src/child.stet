@@ -8,6 +8,7 @@ import ./evidence { Elapsed }
 import ./exit_codes { ExitCodes, only_zero }
 import ./reaper { Reaper, ends_within, processor_time }
 import ./runs { Failure, Timing, Work }
+import ./sampling { Sampler }
 import ./search { CannotStart, Program }
 import ./waits
 
@@ -104,30 +105,19 @@ fn time(
   }
 
   wait_after_start = waits.own_wait()
-  var watch = waits.Watch.new(Exec.pid(process)), pause = min_pause, until_look = min_pause
-  var wait_at_last_look = wait_after_start, used_by_orphans: Size = 0
+  var sampler = Sampler.new(Exec.pid(process)), wait_at_last_read = wait_after_start
   loop {
     time_left = timeout - (Clock.monotonic_micros() - started_at) * 1us
-    if ends_within(process, min(pause, time_left)) { break }
-    if time_left <= pause or tasks.is_canceled() { return none }
+    if ends_within(process, min(sampler.until_read, time_left)) { break }
+    if time_left <= sampler.until_read or tasks.is_canceled() { return none }
 
-    wait_at_last_look = waits.own_wait()
-    age = Clock.monotonic_micros() - started_at
-    until_look -= pause
-    if until_look > 0s {
-      watch.peek(age, cleaner.leftovers(), () => Exec.has_ended(process))
-    } else {
-      until_look = look(edit watch, edit used_by_orphans, age, process, cleaner)
-    }
-
-    // With many threads, a whole run can pass between two looks. Peeks see at least a quarter of
-    // it.
-    pause = min(until_look, age * 3 * 1us)
+    wait_at_last_read = waits.own_wait()
+    sampler.read(Clock.monotonic_micros() - started_at, cleaner, () => Exec.has_ended(process))
   }
 
   // The clock counts whole microseconds, and no run takes none.
   elapsed = max(Clock.monotonic_micros() - started_at, 1)
-  wait_to_notice = waits.own_wait_since(wait_at_last_look)
+  wait_to_notice = waits.own_wait_since(wait_at_last_read)
   usage = waits.of_process(Exec.pid(process))
   used = processor_time(process)
 
@@ -136,11 +126,12 @@ fn time(
 
   // Nor can they have added more to the time than the command's own work leaves room for.
   own_delay = min(wait_to_start + wait_to_notice, max(elapsed - least_life(usage, used), 0))
+  sampled = sampler.totals(usage)
   Reading {
     elapsed,
-    waited: watch.total_at_end(usage) + own_delay,
-    used: used + used_by_orphans,
-    watched: watch.watched_at_end(usage),
+    waited: sampled.waited + own_delay,
+    used: used + sampled.used_by_orphans,
+    watched: sampled.watched,
   }
 }
 
@@ -148,29 +139,6 @@ fn time(
 // first thread's, and `used` is its leader's processor time.
 fn least_life(usage: waits.Usage, used: Size) -> Int {
   max(usage.ran + usage.waited, used / Process.cpu_count())
-}
-
-const min_pause = 10ms
-
-// Collects the run's waits so far, and then reaps its orphans, whose waits go with them.
-// `age` is the run's, in microseconds. Returns how long to leave until the next look, so that looks
-// take at most 1% of a processor.
-fn look(
-  edit watch: waits.Watch,
-  edit used_by_orphans: Size,
-  age: Int,
-  process: exec.Child,
-  cleaner: Reaper,
-) -> Duration {
-  nanos_before = Process.read_clock(:thread)
-  orphans = cleaner.leftovers()
-  watch.look(age, orphans, () => Exec.has_ended(process))
-  if not orphans.is_empty() {
-    used_by_orphans += cleaner.reap_exited(() => Exec.has_ended(process))
-  }
-
-  cost = (Process.read_clock(:thread) - nanos_before) / 1000 * 1us
-  max(cost * 100, min_pause)
 }
 
 // `timing` is none for a process that had to be stopped.

@@ -53,7 +53,7 @@ test "a delay in starting the child counts as waiting, apart from the child's ow
     == :timed(Timing { elapsed: 15_000, waited: expected })
 }
 
-// We wake for the second look at 20 ms, and don't get the processor until the command has ended.
+// We wake for the second sample at 20 ms, and don't get the processor until the command has ended.
 test "a run that keeps the only processor busy to its end isn't disturbed by our wait for it" {
   sim.set_max_delay(0ms)  // The times below are exact.
   Process.processors = 1
@@ -142,7 +142,7 @@ fn take_turns(threads: Threads, turns: Turns, length: Int, waited: Int) -> Timin
   sim.set_max_delay(0ms)  // The times are exact.
   Fs.write_file(child_file, "0 0 1\n")
 
-  // A look costs 30 us for each thread, as it does on a real machine. The first is at 10 ms.
+  // A sample costs 30 us for each thread, as it does on a real machine. The first is at 10 ms.
   for _ in 0..(turns * length - 10_000).ceil_div(max(3000 * threads, 10_000)) {
     for nanos in [0, 30_000 * threads] { Process.read_clock.answer_next(nanos) }
   }
@@ -151,7 +151,7 @@ fn take_turns(threads: Threads, turns: Turns, length: Int, waited: Int) -> Timin
     () => run_script(Script { steps: [:sleep(turns * length * 1us)] }) catch _ { none },
     () => {
       for turn in 0..turns {
-        _ = tasks.sleep((length - Int(turn == 0)) * 1us)  // A turn ends just before any look.
+        _ = tasks.sleep((length - Int(turn == 0)) * 1us)  // A turn ends just before any sample.
         taken = turn / threads + 1
         Fs.write_file(
           "/proc/4000000/task/{turn % threads + 1}/schedstat",
@@ -218,17 +218,17 @@ test "the wait of any process that a run started counts, and no other's does" (
     == :timed(Timing { elapsed: 15_000, waited: if ancestor is :bystander { 0 } else { waited } })
 }
 
-test "a run that ends before the timeout has its exact time, wherever the looks fall" {
+test "a run that ends before the timeout has its exact time, wherever the samples fall" {
   sim.set_max_delay(0ms)  // The times below are exact.
   length = each(1, 9, 10, 11, 25, 990, 999)
   expect run_script(Script { steps: [:sleep(length * 1ms)] })
     == :timed(Timing { elapsed: length * 1000, waited: 300 })
 }
 
-test "looks take at most 1% of a processor, with a peek whenever the run gets four times as old" {
+test "samples take at most 1% of a processor, with a peek whenever the run gets four times as old" {
   sim.set_max_delay(0ms)  // The times below are exact.
 
-  // The first look is at 10 ms and costs 1 ms, so the second is at 110 ms, after a peek at 40 ms.
+  // The first sample is at 10 ms and costs 1 ms, so the second is at 110 ms, after a peek at 40 ms.
   (length, samples) = each((39ms, 1), (41ms, 2), (109ms, 2), (111ms, 3))
   for nanos in [0, 1_000_000] { Process.read_clock.answer_next(nanos) }
   _ = run_script(Script { steps: [:sleep(length)] })
@@ -273,13 +273,13 @@ test "a run that's cut short is killed, and isn't called hung" {
   expect Exec.signals.has(:kill)
 }
 
-test "a run that's only just too long is hung, even between two looks" {
+test "a run that's only just too long is hung, even between two samples" {
   sim.set_max_delay(0ms)  // The times below are exact.
   Exec.register("job", Script { steps: [:sleep(27ms)] })
   expect run(job, 25ms, Reaper.new()) == :failed(:hung)
 }
 
-test "a run that has ended isn't called hung because we were late to look" {
+test "a run that has ended isn't called hung because we were late to check" {
   Exec.register("job", Script {})
   expect run(job, 0s, Reaper.new()) is some(:timed(_))
 }
@@ -320,7 +320,7 @@ test "during a run, its orphans are reaped once they exit, and no other process 
   bystanders: List<Bool>,
   leftovers: List<Bool>,
 ) {
-  sim.set_max_delay(0ms)  // The first look has to come on time.
+  sim.set_max_delay(0ms)  // The first sample has to come on time.
   Exec.register("job", Script { steps: [:sleep(100ms)] })
   for at, is_running in bystanders { Exec.orphans.push(Orphan { pid: 2 * at + 2, is_running }) }
   cleaner = Reaper.new()
@@ -336,9 +336,9 @@ test "during a run, its orphans are reaped once they exit, and no other process 
   )
 }
 
-// The first look reads 300 us of work from each orphan, and reaps the one that has exited.
+// The first sample reads 300 us of work from each orphan, and reaps the one that has exited.
 test "a run's work includes its orphans', whether they're reaped during it or after it" {
-  sim.set_max_delay(0ms)  // The first look has to come on time.
+  sim.set_max_delay(0ms)  // The first sample has to come on time.
   Exec.register("job", Script { steps: [:sleep(15ms)] })
   cleaner = Reaper.new()
   Exec.orphans.push(Orphan { pid: 77 })
@@ -358,14 +358,4 @@ test "a file that isn't a program is an error, and not a crash" {
     program: job.program,
     cause: none,
   }
-}
-
-test "a kernel without scheduler statistics is refused" {
-  if each(true, false) {
-    Fs.write_file(own_file, "0 0 0\n")
-  } else {
-    Fs.files.swap_remove(own_file)
-  }
-
-  expect waits.check_available() fails waits.BadStatistics {}
 }

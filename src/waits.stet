@@ -41,113 +41,15 @@ pub fn check_available() {
   if parse_usage(text) is none or text.trim() == "0 0 0" { fail BadStatistics {} }
 }
 
-// Adds up the waits of a command that has other threads or processes. The kernel forgets a thread's
-// waits when it exits, so they're collected by looking now and then.
-pub type Watch {
-  leader: Int,
-  usage_by_thread: Map<Int, Usage> = Map(),  // as of the latest look
-  looked_at: Int = 0,  // when that look began, in microseconds since the start
-  total: Size = 0,
-  peeked: Size = 0,   // the delay that peeks have seen since that look
-  watched: Size = 0,  // the processor time that the threads had used when they were last read
-}
-
-pub fn Watch.new(leader: Int) -> Watch { Watch { leader } }
-
-// Adds the delay since the last look. `now` is in microseconds since the command started, and
-// `orphans` are its processes that can no longer be reached from its leader.
-pub fn Watch.look(edit self, now: Int, orphans: [Int], has_ended: fn() -> Bool) {
-  sample = @sample(now, orphans, has_ended)
-  @total += max(delay(sample.waits, sample.spare), @peeked)
-  @watched += sample.ran
-  for thread, usage in sample.usage_by_thread { @usage_by_thread[thread] = usage }
-  @looked_at = now
-  @peeked = 0
-}
-
-// Notes the waits that have added up since the last look, in case the command ends before the next.
-// It leaves out a look's least delay, the longest wait, which on a short run may be only one
-// thread's wait behind another. So its work doesn't count as watched.
-pub fn Watch.peek(edit self, now: Int, orphans: [Int], has_ended: fn() -> Bool) {
-  sample = @sample(now, orphans, has_ended)
-  @peeked = max(@peeked, min(sample.waits.sum(), sample.spare))
-}
-
-type Sample {
-  usage_by_thread: Map<Int, Usage> = Map(),
-  waits: List<Size> = [],  // each thread's, since the last look
-  ran: Size = 0,           // all of the threads' work since then
-  spare: Int = 0,          // the time since then, less that work
-}
-
-// It ends early once `has_ended`, so as not to hold up the stopwatch.
-fn Watch.sample(self, now: Int, orphans: [Int], has_ended: fn() -> Bool) -> Sample {
-  var processes: List<Int> = orphans + [@leader], sample = Sample {}
-  while processes.pop() is some(pid) and not has_ended() {
-    for thread in threads_of(pid) {
-      if has_ended() { break }
-      if sample.usage_by_thread.has(thread) { continue }  // It changed parents meanwhile.
-      (usage, children) = read_thread(pid, thread) else continue
-      added = @added(thread, usage)
-      sample.usage_by_thread[thread] = usage
-      sample.waits.push(added.waited)
-      sample.ran += added.ran
-      processes.append(children)
-    }
-  }
-
-  // One that meets the command's end may have missed work, which would pass for time to spare.
-  if not has_ended() { sample.spare = now - @looked_at - sample.ran }
-  sample
-}
-
-// How long the threads' waits between two looks held up their command. Waits that come in turn add
-// up, and those that overlap count once, but the kernel doesn't say which they were. So they're
-// added up as far as they fit in `spare`, the time that's left after all of the threads' work.
-fn delay(waits: [Size], spare: Int) -> Size {
-  // Waits that could have come in turn count in full, however many threads share them.
-  claim if waits.sum() <= spare { result == waits.sum() }
-  claim if waits.sum() > spare { result >= spare }
-
-  // No thread's own wait is ever discounted, and no wait is made up.
-  claim every wait in waits { wait <= result }
-  claim result <= waits.sum()
-
-  // Only one thread's own wait can go beyond the time to spare. So a command that was at work
-  // throughout isn't charged for the sum of its threads' waits for each other.
-  claim result <= max(spare, 0) or waits.has(result)
-
-  max(waits.max() else 0, min(waits.sum(), spare))
-}
-
-// The command's whole wait, given its leader's usage at the end.
-pub fn Watch.total_at_end(self, usage: Usage) -> Size {
-  @total + max(@added(@leader, usage).waited, @peeked)
-}
-
-// How much of the command's processor time that wait covers.
-pub fn Watch.watched_at_end(self, usage: Usage) -> Size { @watched + @added(@leader, usage).ran }
-
-// What a thread has added to its usage since it was last read.
-fn Watch.added(self, thread: Int, usage: Usage) -> Usage {
-  earlier = @usage_by_thread.get(thread) else return usage
-  Usage { ran: growth(earlier.ran, usage.ran), waited: growth(earlier.waited, usage.waited) }
-}
-
-// A count that has gone down belongs to a new thread with the same ID.
-fn growth(earlier: Size, now: Size) -> Size {
-  if now >= earlier { now - earlier } else { now }
-}
-
-// A process can exit, or hide itself by changing its user, at any step of a look. The errors vary
+// A process can exit, or hide itself by changing its user, at any step of a sample. The errors vary
 // with the moment, so here and in `read_thread` any of them means that there's nothing to see.
-fn threads_of(pid: Int) -> List<Int> {
+pub fn threads_of(pid: Int) -> List<Int> {
   names = io.list_names("/proc/{pid}/task") catch io.Error(_) { return [] }
   names.filter_map(name => name.to_int())
 }
 
 // Returns the thread's usage, and the processes that it has started.
-fn read_thread(pid: Int, thread: Int) -> (Usage, List<Int>)? {
+pub fn read_thread(pid: Int, thread: Int) -> (Usage, List<Int>)? {
   usage = read_usage("/proc/{pid}/task/{thread}/schedstat") catch io.Error(_) { return none }
   children = io.read_text("/proc/{pid}/task/{thread}/children") catch io.Error(_) { "" }
   (usage, children.words().filter_map(word => word.to_int()))
