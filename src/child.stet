@@ -3,13 +3,13 @@ import exec
 import io
 import system
 import tasks
-import unix
 import ./evidence { Elapsed }
 import ./exit_codes { ExitCodes, only_zero }
 import ./reaper { Reaper, ends_within, processor_time }
 import ./runs { Failure, Timing, Work }
 import ./sampling { Sampler }
 import ./search { CannotStart, Program }
+import ./stopwatch { Stopwatch }
 import ./waits
 
 // What to start for a command or a step.
@@ -51,8 +51,7 @@ pub fn run(job: Job, timeout: Duration, cleaner: Reaper) -> ProcessOutcome? {
     argv0: system.any_setting(program.name),
   }
 
-  wait_before_start = waits.own_wait() catch io.Error { reason: :canceled, .. } { return none }
-  started_at = Clock.monotonic_micros()
+  var stopwatch = Stopwatch.start() catch io.Error { reason: :canceled, .. } { return none }
 
   // A `:tree` would clean up by itself, but its helper reaps the child before /proc can be read.
   process = match exec.start(command, options) {
@@ -62,7 +61,7 @@ pub fn run(job: Job, timeout: Duration, cleaner: Reaper) -> ProcessOutcome? {
     :failed(cause) => fail CannotStart { program, cause }
   }
 
-  reading = time(process, started_at, wait_before_start, timeout, cleaner) catch e {
+  reading = time(process, edit stopwatch, timeout, cleaner) catch e {
     _ = cleaner.clean_up(process)
     if tasks.is_canceled() { return none }
     fail e
@@ -90,8 +89,7 @@ fn Reading.timing(self, used_by_leftovers: Size) -> Timing {
 // Waits for the process to end, and leaves it unreaped. Returns none if it didn't end in time.
 fn time(
   process: exec.Child,
-  started_at: Int,
-  wait_before_start: Size,
+  edit stopwatch: Stopwatch,
   timeout: Duration,
   cleaner: Reaper,
 ) -> Reading? {
@@ -104,41 +102,38 @@ fn time(
     waits.own_wait_since never called and waits.of_process never called
   }
 
-  wait_after_start = waits.own_wait()
-  var sampler = Sampler.new(Exec.pid(process)), wait_at_last_read = wait_after_start
-  loop {
-    time_left = timeout - (Clock.monotonic_micros() - started_at) * 1us
-    if ends_within(process, min(sampler.until_read, time_left)) { break }
-    if time_left <= sampler.until_read or tasks.is_canceled() { return none }
+  stopwatch.note_started()
+  var sampler = Sampler.new(Exec.pid(process))
+  if not ends_in_time(process, edit stopwatch, edit sampler, timeout, cleaner) { return none }
 
-    wait_at_last_read = waits.own_wait()
-    sampler.read(Clock.monotonic_micros() - started_at, cleaner, () => Exec.has_ended(process))
-  }
-
-  // The clock counts whole microseconds, and no run takes none.
-  elapsed = max(Clock.monotonic_micros() - started_at, 1)
-  wait_to_notice = waits.own_wait_since(wait_at_last_read)
+  stopped = stopwatch.stop()
   usage = waits.of_process(Exec.pid(process))
   used = processor_time(process)
-
-  // Our own waits hold up the stopwatch, unless it was the new child that had our processor.
-  wait_to_start = max(wait_after_start - wait_before_start - usage.ran, 0)
-
-  // Nor can they have added more to the time than the command's own work leaves room for.
-  own_delay = min(wait_to_start + wait_to_notice, max(elapsed - least_life(usage, used), 0))
   sampled = sampler.totals(usage)
   Reading {
-    elapsed,
-    waited: sampled.waited + own_delay,
+    elapsed: stopped.elapsed,
+    waited: sampled.waited + stopped.own_delay(usage, used),
     used: used + sampled.used_by_orphans,
     watched: sampled.watched,
   }
 }
 
-// The least time, in microseconds, that a command which has ended can have taken. `usage` is its
-// first thread's, and `used` is its leader's processor time.
-fn least_life(usage: waits.Usage, used: Size) -> Int {
-  max(usage.ran + usage.waited, used / Process.cpu_count())
+// Enforces the timeout, and wakes the sampler whenever it asks.
+fn ends_in_time(
+  process: exec.Child,
+  edit stopwatch: Stopwatch,
+  edit sampler: Sampler,
+  timeout: Duration,
+  cleaner: Reaper,
+) -> Bool {
+  loop {
+    time_left = timeout - stopwatch.age() * 1us
+    if ends_within(process, min(sampler.until_read, time_left)) { return true }
+    if time_left <= sampler.until_read or tasks.is_canceled() { return false }
+
+    stopwatch.note_still_running()
+    sampler.read(stopwatch.age(), cleaner, () => Exec.has_ended(process))
+  }
 }
 
 // `timing` is none for a process that had to be stopped.
