@@ -5,6 +5,13 @@ import ./runs { Failure, Outcome, Timing, Work, failed }
 
 fn took(elapsed: Elapsed, waited: Size = 0) -> Outcome { :timed(Timing { elapsed, waited }) }
 
+fn worked(used: Size, unwatched: Size, elapsed: Elapsed = 1000) -> Outcome {
+  :timed(Timing { elapsed, waited: 0, work: Work { used, unwatched } })
+}
+
+const pipe_hint =
+  "Code 141 usually means a broken pipe. To allow that, begin the line with \"set +o pipefail;\".\n"
+
 // The report on a race whose commands have these outcomes, and whose time then runs out.
 fn report_on(
   pairs: [(Outcome, Outcome)],
@@ -148,28 +155,17 @@ test "a broken pipe is explained just after the failure of a line that has a |, 
   for (label, line, code) in [("A", a, code_a), ("B", b, code_b)] {
     expected += "{label} failed in 2 of 2 runs, warm-ups included. "
       + "The last to fail exited with code {code}.\n"
-    if line == "yes | head" and code == 141 {
-      expected += "Code 141 usually means a broken pipe. "
-        + "To allow that, begin the line with \"set +o pipefail;\".\n"
-    }
+    if line == "yes | head" and code == 141 { expected += pipe_hint }
   }
 
   expect text.ends_with(expected)
 }
 
-const pipe_hint =
-  "Code 141 usually means a broken pipe. To allow that, begin the line with \"set +o pipefail;\".\n"
-
 test "the failure line and its hint go by the last to fail, be it the command or its check" {
   (command, check): (Text, Text) = (each("yes | head", "new"), each("yes | head", "cmp a b"))
   (code, was_check) = (each(141, 1), each(false, true))
   earlier: Outcome = each(failed(:command, :exited(141)), failed(:check, :exited(141)))
-  last: Outcome = if was_check {
-    failed(:check, :exited(code))
-  } else {
-    failed(:command, :exited(code))
-  }
-
+  last = failed(if was_check { :check } else { :command }, :exited(code))
   text = report_on(
     [(took(1000), earlier), (took(1000), last), (took(1000), took(1000))],
     a: Written { command: "a | b", check: "c | d" },
@@ -245,10 +241,6 @@ test "a command that's very slow now and then isn't passed off as equal" {
   expect text.ends_with(
     "The verdict is about the typical pair. On average, B takes 100.00% longer than A.\n"
   )
-}
-
-fn worked(used: Size, unwatched: Size, elapsed: Elapsed = 1000) -> Outcome {
-  :timed(Timing { elapsed, waited: 0, work: Work { used, unwatched } })
 }
 
 test "the warning of unwatched work goes by the total over the kept runs, and needs over half" {
