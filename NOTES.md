@@ -15,23 +15,22 @@
      exited with a code that's neither 0 nor listed;
    - it has steps, and wasn't prepared just before or didn't pass its check just after. The list of
      `--allow-exit` never excuses a step.
-6. Nothing that a command or a step started is alive when the next one starts, or when the race ends.
-   That includes an end by any signal that the runner can catch, short of a second Ctrl-C. README.md
-   lists the signals that count as ones that it can't catch.
-7. The race stops at the first pair that gives an answer, and never runs on past its budget, except
-   to finish a cleanup.
-8. A time is that of the command that was asked for, plus at most a small fixed cost that both
-   commands pay. No part of a step ever counts in a run's time or its waits.
-9. A busy processor doesn't go unnoticed just because a command has many threads. README.md gives
-   the limit, for waits that can't be told from ones that overlapped.
+6. Nothing that a command or a step started is alive when the next one starts, or when the race
+ends. That includes an end by any signal that the runner can catch, short of a second Ctrl-C.
+README.md lists the signals that count as ones that it can't catch. 7. The race stops at the first
+pair that gives an answer, and never runs on past its budget, except to finish a cleanup. 8. A time
+is that of the command that was asked for, plus at most a small fixed cost that both commands pay.
+No part of a step ever counts in a run's time or its waits. 9. A busy processor doesn't go unnoticed
+just because a command has many threads. README.md gives the limit, for waits that can't be told
+from ones that overlapped.
 
 ## Other rules
 ### Options and lines
 - A margin is a share of the faster command's time. With 0%, any consistent difference wins.
 - A code in `--allow-exit` may have leading zeros, and is still decimal.
 - A blank step is refused even if both commands have their own in its place.
-- Any `|` or `&>` in a line calls for bash, even one that's quoted or is part of `||`. Bash is looked
-  for in PATH alone, and doesn't read ~/.bashrc.
+- Any `|` or `&>` in a line calls for bash, even one that's quoted or is part of `||`. Bash is
+  looked for in PATH alone, and doesn't read ~/.bashrc.
 - A plain command whose program isn't in PATH at the start ends the race before any step. If a
   prepare step makes the program, name it by a path. If PATH isn't set, dash's default is searched.
 - With a list, a pipeline is refused for `\>&` too. That has a `>&` in it, but bash would put the
@@ -46,10 +45,6 @@
   fails, and one that reached the timeout doesn't.
 - A run that has already ended when the runner checks the timeout isn't called hung, even if it took
   a little longer.
-- A step is a background job to the terminal, as a command is. So one that asks for a password there,
-  or that writes an error under `stty tostop`, is stopped until the timeout.
-- A run's orphans are reaped at the next sample of its waits, so a command that waits for one to go
-  is held up until then.
 - A command's processor time includes that of its orphans, and of what the cleanup has to kill.
 - Children that the runner had before the race, as after a shell's `exec`, are left alone. But an
   orphan of theirs that appears during the race can't be told from a run's, and is killed.
