@@ -63,8 +63,9 @@ fn reason_for_bash(lines: [Text]) -> Str? {
 }
 
 fn parse_side(own: Written, rival: Str, codes: ExitCodes, why_bash: Str?) -> Contender {
-  // Each step is made from its own line, and from no other.
+  // Each part is made from its own line.
   claim result.prepare == parse_step(own.prepare, why_bash)
+  claim result.command == parse_command(own.command, rival, codes, why_bash)
   claim result.check == parse_step(own.check, why_bash)
 
   Contender {
